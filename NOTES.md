@@ -1,0 +1,15 @@
+# Notes
+
+## Open questions
+SPEC.md leaves these open. Each has the answer that the package gives today.
+- **What is a node?** Each primitive, record, variant case, option and list in a value is one node. Fields and pointers are none.
+- **Can a record or a variant be anonymous, or a definition be an alias?** No. A field's type is a name inside any number of options and lists, so every loop has a field to put a pointer in. Write an alias as a record with one field.
+- **Must the pointers be as few as possible?** No. The spec asks that none can be removed, and the fewest is NP-hard to find.
+
+## Rules that must always hold
+1. Every example is a value of the type that it's given for.
+2. No value of that type has fewer nodes than its example.
+3. A type is called empty only if it has no finite value, and every other type gets an example.
+4. A count is exact, and a type is called unbounded only if it has infinitely many values.
+5. With the chosen pointers, no type directly contains itself.
+6. Taking away any one of the pointers makes some type directly contain itself again.

@@ -1,0 +1,2 @@
+# inhabit
+A Stet package that checks mutually recursive data definitions.
