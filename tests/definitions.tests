@@ -1,0 +1,42 @@
+import inhabit { Definition, Schema, case, field, primitive, record, values, variant }
+
+fn refusal(definitions: [Definition]) -> Text? {
+  _ = Schema.new(definitions) catch problem { return "{problem}" }
+  none
+}
+
+test "definitions may refer to each other in any order" {
+  schema = Schema.new([
+    record("Tree", [field("children", :named("Forest"))]),
+    record("Forest", [field("trees", :list(:named("Tree")))]),
+  ])
+
+  expect schema.shapes.keys() == ["Tree", "Forest"]
+}
+
+test "a schema may have no definitions" { expect Schema.new([]).shapes.is_empty() }
+
+test "a repeated name is refused" {
+  twice = [field("next", :named("A")), field("other", :named("A")), field("next", :named("A"))]
+  expect refusal([record("A", []), variant("A", [])]) == "the type A is defined twice"
+  expect refusal([variant("A", [case("x"), case("x")])]) == "the case A.x is defined twice"
+  expect refusal([record("A", twice)]) == "the field A.next is defined twice"
+  expect refusal([variant("A", [case("x"), case("y", twice)])])
+    == "the field A.y.next is defined twice"
+}
+
+test "different owners may use the same names" {
+  fields = [field("A", :named("A"))]
+  cases = [case("A", fields), case("B", fields)]
+  expect refusal([variant("A", cases), variant("B", cases), record("C", fields)]) is none
+}
+
+test "an unknown type is refused, however it's wrapped" {
+  expect refusal([record("A", [field("bs", :list(:option(:named("B"))))])])
+    == "the field A.bs uses the type B, which isn't defined"
+}
+
+test "a primitive can't have an example and no values" {
+  expect refusal([primitive("Never", values(0), "?")])
+    == "the primitive Never has an example, but a count of 0"
+}
