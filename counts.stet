@@ -1,0 +1,107 @@
+// Says which types are empty, finite or unbounded, and counts the values of the finite ones.
+
+part of inhabit
+
+import ./walk
+
+// How many values a type has.
+pub type Count =
+  | empty
+  | finite(big.Nat)
+  | finite_but_huge  // The number takes more bits than the `max_bits` that `counts` was given.
+  | unbounded
+
+// This allows about 30,000 decimal digits.
+pub const default_max_bits: Size = 100_000
+
+// Returns the count of each type, in the order that the types were defined.
+//
+// Each definition can square the last one's count, so 40 of them can have one that no memory could
+// hold. `max_bits` limits the size of a count, and has no effect on which types are finite.
+pub fn Schema.counts(self, max_bits: Size = default_max_bits) -> Map<Text, Count> {
+  examples = @examples()
+  var counts = Map<Text, Count>(), uses = walk.Graph()
+  for name, shape in @shapes {
+    counts[name] = if examples.has(name) { :unbounded } else { :empty }
+    uses[name] = names_in_possible_cases(shape, examples)
+  }
+
+  // A type is counted after the types that it uses, unless it's on a loop with one of them. That
+  // one is then still marked as unbounded, which is right, since a value can go around the loop any
+  // number of times.
+  for name, _ in walk.finishing_order(uses) {
+    if examples.has(name) { counts[name] = count_shape(@shapes[name], counts, max_bits) }
+  }
+
+  counts
+}
+
+// A case that needs a value of an empty type can't be written, so a loop through it adds no values.
+fn names_in_possible_cases(shape: Shape, examples: Map<Text, Example>) -> List<Text> {
+  var names = List<Text>()
+  for case in 0..shape.case_count() {
+    fields = shape.fields(case)
+    if fields.any(field => field.type is :named(name) and not examples.has(name)) { continue }
+    for field in fields { names.push(field.type.name()) }
+  }
+
+  names
+}
+
+fn count_shape(shape: Shape, counts: Map<Text, Count>, max_bits: Size) -> Count {
+  if shape is :primitive(range, _) {
+    return match range {
+      :exactly(number) => counted(number, max_bits)
+      :unbounded => :unbounded
+    }
+  }
+
+  var sum = Count.empty
+  for case in 0..shape.case_count() {
+    var product = counted(one(), max_bits)
+    for field in shape.fields(case) {
+      product = product.times(count_type(field.type, counts, max_bits), max_bits)
+    }
+
+    sum = sum.plus(product, max_bits)
+  }
+
+  sum
+}
+
+fn count_type(type: Type, counts: Map<Text, Count>, max_bits: Size) -> Count {
+  match type {
+    :named(name) => counts[name]
+    :option(inner) => count_type(inner, counts, max_bits).plus(counted(one(), max_bits), max_bits)
+    :list(inner) => {
+      if count_type(inner, counts, max_bits) is :empty {
+        counted(one(), max_bits)
+      } else {
+        :unbounded
+      }
+    }
+  }
+}
+
+fn Count.plus(self, other: Count, max_bits: Size) -> Count {
+  match (self, other) {
+    (:empty, _) => other
+    (_, :empty) => self
+    (:unbounded, _) | (_, :unbounded) => :unbounded
+    (:finite_but_huge, _) | (_, :finite_but_huge) => :finite_but_huge
+    (:finite(a), :finite(b)) => counted(a.add(b), max_bits)
+  }
+}
+
+fn Count.times(self, other: Count, max_bits: Size) -> Count {
+  match (self, other) {
+    (:empty, _) | (_, :empty) => :empty
+    (:unbounded, _) | (_, :unbounded) => :unbounded
+    (:finite_but_huge, _) | (_, :finite_but_huge) => :finite_but_huge
+    (:finite(a), :finite(b)) => counted(a.mul(b), max_bits)
+  }
+}
+
+fn counted(take number: big.Nat, max_bits: Size) -> Count {
+  if number.bit_length() > max_bits { :finite_but_huge } else { :finite(number) }
+}
