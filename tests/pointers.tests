@@ -1,0 +1,89 @@
+import inhabit { Definition, Field, Place, Schema, Type, case, field, record, variant }
+import random
+
+import ./schemas { boolean, doubling, holding, random_definitions }
+
+fn pointers(definitions: [Definition]) -> Text {
+  Schema.new(definitions).pointers().map(place => "{place}").join(" ")
+}
+
+fn node(take type: Type) -> Definition { record("Node", [field("next", type)]) }
+
+test "types with no loop need no pointers, however much they share" {
+  expect pointers(doubling(100)) == ""
+}
+
+test "an option holds its value directly, and a list doesn't" {
+  expect pointers([node(:option(:option(:named("Node"))))]) == "Node.next"
+  expect pointers([node(:list(:named("Node")))]) == ""
+  expect pointers([node(:option(:list(:named("Node"))))]) == ""
+  expect pointers([node(:list(:option(:named("Node"))))]) == ""
+}
+
+test "an empty type still gets a fixed size" {
+  expect pointers([node(:named("Node"))]) == "Node.next"
+}
+
+test "each field that closes a loop gets its own pointer" {
+  both = [
+    field("left", :named("Tree")),
+    field("flag", :named("Bool")),
+    field("right", :named("Tree")),
+  ]
+  expect pointers([variant("Tree", [case("leaf"), case("node", both)]), boolean()])
+    == "Tree.node.left Tree.node.right"
+}
+
+test "a loop is broken where it returns to the type that was reached first" {
+  a = holding("A", ["B"])
+  b = holding("B", ["C"])
+  c = holding("C", ["A"])
+  expect pointers([a, b, c]) == "C.f0"
+  expect pointers([b, c, a]) == "A.f0"
+}
+
+test "every type has a size with the pointers, and some type has none without any one" (seed: u64) {
+  var rng = random.new(seed)
+  for size in 0..12 {
+    definitions = random_definitions(edit rng, size, max_fields: 3)
+    chosen = Schema.new(definitions).pointers()
+    expect can_lay_out(definitions, chosen)
+    for removed in chosen {
+      expect not can_lay_out(definitions, chosen.filter(place => place != removed))
+    }
+  }
+}
+
+// The model. Like a compiler, it gives a type a size once all that the type holds has one.
+fn can_lay_out(definitions: [Definition], chosen: Set<Place>) -> Bool {
+  var sized = Set<Text>()
+  for _ in definitions {
+    for definition in definitions {
+      if fields_of(definition).all(((place, type)) => chosen.has(place) or has_size(type, sized)) {
+        sized.add(definition.name)
+      }
+    }
+  }
+
+  sized.size == definitions.size
+}
+
+fn fields_of(definition: Definition) -> List<(Place, Type)> {
+  match definition.shape {
+    :primitive(_, _) => []
+    :record(fields) => placed(definition.name, none, fields)
+    :variant(cases) => cases.flat_map(each => placed(definition.name, each.name, each.fields))
+  }
+}
+
+fn placed(owner: Str, case_name: Text?, fields: [Field]) -> List<(Place, Type)> {
+  fields.map(each => (Place { owner, case: case_name, field: each.name }, each.type))
+}
+
+fn has_size(type: Type, sized: Set<Text>) -> Bool {
+  match type {
+    :named(name) => sized.has(name)
+    :option(inner) => has_size(inner, sized)
+    :list(_) => true
+  }
+}
