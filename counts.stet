@@ -70,16 +70,19 @@ fn count_shape(shape: Shape, counts: Map<Text, Count>, max_bits: Size) -> Count 
 }
 
 fn count_type(type: Type, counts: Map<Text, Count>, max_bits: Size) -> Count {
-  match type {
-    :named(name) => counts[name]
-    :option(inner) => count_type(inner, counts, max_bits).plus(counted(one(), max_bits), max_bits)
-    :list(inner) => {
-      if count_type(inner, counts, max_bits) is :empty {
-        counted(one(), max_bits)
-      } else {
-        :unbounded
+  // Each option adds one value, which is `none`.
+  var inner: read Type = type, options = Count.empty
+  loop {
+    match inner {
+      :named(name) => return options.plus(counts[name], max_bits)
+      :list(:named(name)) if counts[name] is :empty => {
+        return options.plus(counted(one(), max_bits), max_bits)
       }
+      :list(_) => return :unbounded
+      :option(next) => inner = next
     }
+
+    options = options.plus(counted(one(), max_bits), max_bits)
   }
 }
 

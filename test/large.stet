@@ -2,7 +2,7 @@
 // the stack and a quadratic step would take hours.
 
 import big
-import inhabit { Definition, Schema, case, field, primitive, record, values, variant }
+import inhabit { Definition, Schema, Type, case, field, primitive, record, values, variant }
 
 const size = 200_000
 
@@ -49,8 +49,17 @@ fn wide_types() {
   check(schema.pointers().size == size, "pointers of a variant")
 }
 
+fn deep_options() {
+  var type = Type.named("Unit")
+  for _ in 0..5 * size { type = :option(type) }
+  schema = Schema.new([record("Unit", []), record("Deep", [field("inner", type)])])
+  check(schema.counts()["Deep"] == :finite(nat(5 * size + 1)), "count of nested options")
+  check(schema.pointers().is_empty(), "pointers of nested options")
+}
+
 fn main() {
   long_chain()
   long_loop()
   wide_types()
+  deep_options()
 }
