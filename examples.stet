@@ -22,22 +22,69 @@ type Drafts {
 // Returns a smallest value of each type that has one, so a type is missing only if it's empty. If
 // several cases of a variant are equally small, the one that was defined first is used.
 pub fn Schema.examples(self) -> Map<Text, Example> {
+  claim every name, example in result {
+    is_smallest(@shapes, example.value, :named(name))
+      and example.nodes.value() == node_count(example.value)
+  }
+
+  claim every name, _ in @shapes { result.has(name) == has_value(@shapes, name) }
+
   var examples = Map<Text, Example>(), drafts = Drafts {}
   for owner, shape in @shapes {
+    invariant drafts.are_sound(@shapes, examples)
+    invariant every name, other in @shapes {
+      if not _rest.has(name) {
+        every case in 0..case_count(other) { drafts.cover(name, case) }
+      }
+    }
+
+    spec before = drafts
     for case in 0..shape.case_count() {
+      invariant drafts.are_sound(@shapes, examples)
+      invariant drafts.keep(before)
+      invariant every earlier in 0..case { drafts.cover(owner, earlier) }
+
       drafts.advance(@shapes, examples, Draft { owner, case, members: [], nodes: one() })
     }
   }
 
-  while drafts.complete.pop(comes_first) is some(draft) {
-    if examples.has(draft.owner) { continue }
-    owner = draft.owner
-    examples[owner] = draft.into_example(@shapes[owner])
-    woken = drafts.waiting.swap_remove(owner) else continue
-    for other in take woken { drafts.advance(@shapes, examples, other) }
-  }
+  loop {
+    invariant are_smallest(@shapes, examples)
+    invariant drafts.are_sound(@shapes, examples)
+    invariant drafts.cover_rest(@shapes, examples)
 
-  examples
+    spec before = drafts
+    draft = drafts.complete.pop(comes_first) else {
+      proof nothing_is_left(@shapes, examples, before)
+      return examples
+    }
+
+    if examples.has(draft.owner) { continue }
+    proof first_is_smallest(@shapes, examples, before, draft)
+    owner = draft.owner
+    examples[owner] = draft.into_example(@shapes)
+    woken = drafts.waiting.swap_remove(owner) else continue
+    drafts.advance_all(@shapes, examples, woken)
+  }
+}
+
+fn Drafts.advance_all(
+  edit self,
+  shapes: Map<Text, Shape>,
+  examples: Map<Text, Example>,
+  take woken: List<Draft>,
+) {
+  proved require are_smallest(shapes, examples), @are_sound(shapes, examples)
+  proved require every draft in woken { draft.is_sound(shapes) }
+  claim @are_sound(shapes, examples) and @keep(old self)
+  claim every draft in old woken { @cover(draft.owner, draft.case) }
+
+  for at, draft in take woken {
+    invariant @are_sound(shapes, examples) and @keep(old self)
+    invariant every i in 0..at { @cover((old woken)[i].owner, (old woken)[i].case) }
+
+    @advance(shapes, examples, draft)
+  }
 }
 
 // Fills in as many of the draft's fields as the examples allow, and files it as complete or
@@ -48,28 +95,55 @@ fn Drafts.advance(
   examples: Map<Text, Example>,
   take draft: Draft,
 ) {
-  fields = shapes[draft.owner].fields(draft.case)
-  while fields.get(draft.members.size) is some(next) {
-    match next.type {
-      :option(_) => draft.fill(next.name, Frozen.of(Value.absent), one())
-      :list(_) => draft.fill(next.name, Frozen.of(Value.list([])), one())
-      :named(name) => {
-        example = examples.get(name) else return @waiting.get_or_insert(name, []).push(draft)
-        draft.fill(next.name, example.value, example.nodes)
-      }
-    }
+  proved require are_smallest(shapes, examples), @are_sound(shapes, examples)
+  proved require draft.is_sound(shapes)
+  claim @are_sound(shapes, examples) and @keep(old self)
+  claim @cover(old draft.owner, old draft.case)
+
+  if draft.fill(shapes, examples) is some(needed) {
+    @waiting.get_or_insert(needed, []).push(draft)
+  } else {
+    @complete.push(draft, comes_first)
+  }
+}
+
+// Fills in as many fields as the examples allow. If any are left, it returns the type that the next
+// one needs.
+fn Draft.fill(edit self, shapes: Map<Text, Shape>, examples: Map<Text, Example>) -> Text? {
+  proved require are_smallest(shapes, examples), @is_sound(shapes)
+  claim @is_sound(shapes) and @owner == old @owner and @case == old @case
+  claim if result is some(name) {
+    @needs(shapes, name) and not examples.has(name)
+  } else {
+    @is_complete(shapes)
   }
 
-  @complete.push(draft, comes_first)
+  fields = shapes[@owner].fields(@case)
+  while fields.get(@members.size) is some(next) {
+    invariant @is_sound(shapes) and @owner == old @owner and @case == old @case
+
+    example = match next.type {
+      :option(_) => Example { value: Frozen.of(Value.absent), nodes: one() }
+      :list(_) => Example { value: Frozen.of(Value.list([])), nodes: one() }
+      :named(name) => examples.get(name) else return name
+    }
+
+    prove is_smallest(shapes, example.value, next.type)
+    prove example.nodes.value() == node_count(example.value)
+    @members.push(Member { name: next.name, value: example.value })
+    @nodes = @nodes.add(example.nodes)
+  }
+
+  none
 }
 
-fn Draft.fill(edit self, name: Str, take value: Frozen<Value>, nodes: big.Nat) {
-  @members.push(Member { name, value })
-  @nodes = @nodes.add(nodes)
-}
+fn Draft.into_example(take self, shapes: Map<Text, Shape>) -> Example {
+  proved require @is_sound(shapes), @is_complete(shapes)
+  claim conforms(shapes, result.value, :named(old @owner))
+  claim result.nodes.value() == node_count(result.value)
+  claim result.nodes.value() == (old @nodes).value()
 
-fn Draft.into_example(take self, shape: Shape) -> Example {
-  value: Value = match shape {
+  value: Value = match shapes[@owner] {
     :primitive(_, literal) => :primitive(@owner, literal)
     :record(_) => :record(@owner, @members)
     :variant(cases) => :variant(@owner, cases[@case].name, @members)

@@ -3,7 +3,7 @@
 
 pub module
 
-part definitions, values, examples, counts, pointers
+part definitions, values, examples, counts, pointers, meaning, proofs/examples
 
 // Definitions that have been checked: no name is repeated, and every name that's used is defined.
 pub type Schema { pub readonly shapes: Map<Text, Shape> }
@@ -30,6 +30,11 @@ Problem is Shown {
 
 // Checks the definitions, which may refer to each other in any order.
 pub fn Schema.new(definitions: [Definition]) -> Schema fails Problem {
+  claim if succeeds { result.shapes.size == definitions.size }
+  claim if succeeds {
+    every definition in definitions { result.shapes.get(definition.name) == definition.shape }
+  }
+
   var shapes = Map<Text, Shape>()
   for definition in definitions {
     if shapes.has(definition.name) { fail :repeated_type(definition.name) }

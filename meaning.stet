@@ -1,0 +1,72 @@
+// The terms that the package's claims use. None of this is built.
+
+part of inhabit
+
+// Whether a value is one of the type's. Every value of a primitive is one node, so its example
+// stands for them all.
+pub spec fn conforms(shapes: Map<Text, Shape>, value: Value, type: Type) -> Bool {
+  match value {
+    :absent => type is :option(_)
+    :present(inner) => type is :option(inner_type) and conforms(shapes, inner, inner_type)
+    :list(items) => {
+      type is :list(item_type) and every item in items { conforms(shapes, item, item_type) }
+    }
+    :primitive(name, literal) => {
+      type == :named(name)
+        and shapes.get(name) is some(:primitive(_, example))
+        and literal == example
+    }
+    :record(name, members) => {
+      type == :named(name)
+        and shapes.get(name) is some(:record(fields))
+        and members_conform(shapes, members, fields)
+    }
+    :variant(name, case_name, members) => {
+      type == :named(name) and shapes.get(name) is some(:variant(cases)) and any case in cases {
+        case.name == case_name and members_conform(shapes, members, case.fields)
+      }
+    }
+  }
+}
+
+pub spec fn members_conform(shapes: Map<Text, Shape>, members: [Member], fields: [Field]) -> Bool {
+  members.size == fields.size and every i in 0..members.size {
+    members[i].name == fields[i].name and conforms(shapes, members[i].value, fields[i].type)
+  }
+}
+
+pub spec fn node_count(value: Value) -> Int {
+  claim result >= 1
+
+  match value {
+    :primitive(_, _) | :absent => 1
+    :present(inner) => 1 + node_count(inner)
+    :list(items) => 1 + items.sum(item => node_count(item))
+    :record(_, members) | :variant(_, _, members) =>
+      1 + members.sum(member => node_count(member.value))
+  }
+}
+
+// Every Value is finite, so this is false just for the types that are empty.
+pub spec fn has_value(shapes: Map<Text, Shape>, name: Text) -> Bool {
+  any value: Value { conforms(shapes, value, :named(name)) }
+}
+
+pub spec fn is_smallest(shapes: Map<Text, Shape>, value: Value, type: Type) -> Bool {
+  conforms(shapes, value, type) and every other: Value {
+    if conforms(shapes, other, type) { node_count(value) <= node_count(other) }
+  }
+}
+
+// A record has one case, and a primitive has one with no fields.
+pub spec fn case_count(shape: Shape) -> Int {
+  if shape is :variant(cases) { cases.size } else { 1 }
+}
+
+pub spec fn fields_of(shape: Shape, case: Int) -> [Field] {
+  match shape {
+    :primitive(_, _) => []
+    :record(fields) => fields
+    :variant(cases) => if 0 <= case < cases.size { cases[case].fields } else { [] }
+  }
+}
