@@ -19,9 +19,18 @@ pub const default_max_bits: Size = 100_000
 // Each definition can square the last one's count, so 40 of them can have one that no memory could
 // hold. `max_bits` limits the size of a count, and has no effect on which types are finite.
 pub fn Schema.counts(self, max_bits: Size = default_max_bits) -> Map<Text, Count> {
+  claim every name, _ in @shapes {
+    result.get(name) is some(count) and (count is :empty) == not has_value(@shapes, name)
+  }
+
   examples = @examples()
   var counts = Map<Text, Count>(), uses = walk.Graph()
   for name, shape in @shapes {
+    invariant every done, _ in @shapes {
+      _rest.has(done)
+        or (counts.get(done) is some(count) and (count is :empty) == not examples.has(done))
+    }
+
     counts[name] = if examples.has(name) { :unbounded } else { :empty }
     uses[name] = names_in_possible_cases(shape, examples)
   }
@@ -30,7 +39,11 @@ pub fn Schema.counts(self, max_bits: Size = default_max_bits) -> Map<Text, Count
   // one is then still marked as unbounded, which is right, since a value can go around the loop any
   // number of times.
   for name, _ in walk.finishing_order(uses) {
-    if examples.has(name) { counts[name] = count_shape(@shapes[name], counts, max_bits) }
+    invariant marks_empty_types(@shapes, counts)
+
+    if not examples.has(name) { continue }
+    proof has_a_possible_case(@shapes, counts, name, examples[name].value)
+    counts[name] = count_shape(@shapes[name], counts, max_bits)
   }
 
   counts
@@ -49,6 +62,10 @@ fn names_in_possible_cases(shape: Shape, examples: Map<Text, Example>) -> List<T
 }
 
 fn count_shape(shape: Shape, counts: Map<Text, Count>, max_bits: Size) -> Count {
+  claim if any case in 0..case_count(shape) { is_possible(fields_of(shape, case), counts) } {
+    result is not :empty
+  }
+
   if shape is :primitive(range, _) {
     return match range {
       :exactly(number) => counted(number, max_bits)
@@ -70,6 +87,8 @@ fn count_shape(shape: Shape, counts: Map<Text, Count>, max_bits: Size) -> Count 
 }
 
 fn count_type(type: Type, counts: Map<Text, Count>, max_bits: Size) -> Count {
+  claim (result is :empty) == is_marked_empty(type, counts)
+
   // Each option adds one value, which is `none`.
   var inner: read Type = type, options = Count.empty
   loop {

@@ -3,7 +3,7 @@
 
 pub module
 
-part definitions, values, examples, counts, pointers, meaning, proofs/examples
+part definitions, values, examples, counts, pointers, meaning, proofs/examples, proofs/counts
 
 // Definitions that have been checked: no name is repeated, and every name that's used is defined.
 pub type Schema { pub readonly shapes: Map<Text, Shape> }

@@ -1,0 +1,34 @@
+// Why counts.stet calls a type empty just when it has no value.
+
+part of inhabit
+
+spec fn marks_empty_types(shapes: Map<Text, Shape>, counts: Map<Text, Count>) -> Bool {
+  every name, _ in shapes {
+    counts.get(name) is some(count) and (count is :empty) == not has_value(shapes, name)
+  }
+}
+
+spec fn is_marked_empty(type: Type, counts: Map<Text, Count>) -> Bool {
+  type is :named(name) and counts.get(name) is some(:empty)
+}
+
+spec fn is_possible(fields: [Field], counts: Map<Text, Count>) -> Bool {
+  every field in fields { not is_marked_empty(field.type, counts) }
+}
+
+// A value's members show that none of its case's fields has an empty type.
+proof fn has_a_possible_case(
+  shapes: Map<Text, Shape>,
+  counts: Map<Text, Count>,
+  name: Text,
+  value: Value,
+) {
+  require marks_empty_types(shapes, counts), conforms(shapes, value, :named(name))
+  claim shapes.get(name) is some(shape)
+    and any case in 0..case_count(shape) { is_possible(fields_of(shape, case), counts) }
+
+  fields = fields_of(shapes[name], case_of(shapes, name, value))
+  prove every i in 0..fields.size { not is_marked_empty(fields[i].type, counts) } by {
+    prove conforms(shapes, members_of(value)[i].value, fields[i].type)
+  }
+}
