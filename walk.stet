@@ -1,27 +1,111 @@
 // A depth-first walk over a graph of names.
 
+part proofs/walk
+
 // Each name, with the names that its edges lead to.
 pub type Graph = Map<Text, List<Text>>
+
+type Walk { path: List<Visit> = [], entered: Set<Text> = Set(), finished: Map<Text, Size> = Map() }
 
 // A name that the walk is inside, and how many of its edges have been followed.
 type Visit { name: Text, followed: Size = 0 }
 
 // Numbers the names in the order that a depth-first walk finishes them, which is also the order of
-// the result's entries. An edge leads to a lower number unless it closes a loop.
+// the result's entries. An edge leads to a lower number unless it closes a loop, and then the rest
+// of that loop is made of edges that do.
 pub fn finishing_order(graph: Graph) -> Map<Text, Size> {
-  var finished = Map<Text, Size>(), entered = Set<Text>()
-  for root, _ in graph {
-    if not entered.add(root) { continue }
-    var path: List<Visit> = [Visit { name: root }]
-    while path.pop() is some(visit) {
-      if graph[visit.name].get(visit.followed) is some(next) {
-        path.push(Visit { name: visit.name, followed: visit.followed + 1 })
-        if entered.add(next) { path.push(Visit { name: next }) }
-      } else {
-        finished[visit.name] = finished.size
-      }
+  claim every name, _ in graph { result.has(name) }
+  claim every name, targets in graph {
+    every target in targets {
+      is_lower(result, target, name)
+        or any route: Route { route.joins(target, name) and route.descends(graph, result) }
     }
   }
 
-  finished
+  var walk = Walk {}
+  for root, _ in graph {
+    invariant walk.is_sound(graph) and walk.path.is_empty()
+    invariant every name, _ in graph { _rest.has(name) or walk.entered.has(name) }
+
+    walk.begin(graph, root)
+    spec begun = walk.entered
+    while not walk.path.is_empty() {
+      invariant walk.is_sound(graph)
+      invariant every name in begun { walk.entered.has(name) }
+
+      visit = walk.path[walk.path.size - 1]
+      if visit.followed < graph[visit.name].size { walk.follow(graph) } else { walk.finish(graph) }
+    }
+  }
+
+  proof ends_sound(graph, walk)
+  walk.finished
+}
+
+fn Walk.begin(edit self, graph: Graph, root: Text) {
+  proved require @is_sound(graph), @path.is_empty()
+  claim @is_sound(graph)
+  claim @entered.has(root) and every name in old @entered { @entered.has(name) }
+
+  if @entered.add(root) { @path.push(Visit { name: root }) }
+  proof stays_settled(graph, old self, self)
+}
+
+// Follows the next edge from the end of the path.
+fn Walk.follow(edit self, graph: Graph) {
+  proved require @is_sound(graph), @path.size > 0
+  claim @is_sound(graph)
+  claim every name in old @entered { @entered.has(name) }
+
+  edit visit = @path[@path.size - 1]
+  next = graph[visit.name][visit.followed]
+  spec name = visit.name
+  visit.followed += 1
+  if @entered.add(next) { @path.push(Visit { name: next }) }
+  prove @has_sound_path(graph)
+  proof stays_settled(graph, old self, self)
+  prove @is_settled(graph, name, next) by {
+    if (old @path).find_where(each => each.name == next) is some(at) {
+      path_leads_down(graph, self, at, old @path.size - 1)
+    } else {
+      prove @finishes_before(next, name)
+    }
+  }
+}
+
+// Leaves the name at the end of the path, once all of its edges have been followed.
+fn Walk.finish(edit self, graph: Graph) {
+  proved require @is_sound(graph), @path.size > 0
+  proved require @path[@path.size - 1].followed
+    >= targets_of(graph, @path[@path.size - 1].name).size
+  claim @is_sound(graph)
+  claim every name in old @entered { @entered.has(name) }
+
+  visit = @path.remove(@path.size - 1)
+  @finished[visit.name] = @finished.size
+  prove @has_sound_path(graph)
+  proof stays_settled(graph, old self, self)
+}
+
+// The rest of this file is only for claims.
+
+pub spec data Route { names: List<Text> }
+
+pub spec fn Route.joins(self, first: Text, last: Text) -> Bool {
+  @names.size > 0 and @names[0] == first and @names[@names.size - 1] == last
+}
+
+// Each step is along an edge, and to a lower number.
+pub spec fn Route.descends(self, graph: Graph, order: Map<Text, Size>) -> Bool {
+  every i in 1..@names.size {
+    targets_of(graph, @names[i - 1]).has(@names[i]) and is_lower(order, @names[i], @names[i - 1])
+  }
+}
+
+pub spec fn targets_of(graph: Graph, name: Text) -> [Text] {
+  if graph.get(name) is some(targets) { targets } else { [] }
+}
+
+pub spec fn is_lower(order: Map<Text, Size>, a: Text, b: Text) -> Bool {
+  order.get(a) is some(low) and order.get(b) is some(high) and low < high
 }
