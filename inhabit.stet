@@ -3,10 +3,12 @@
 
 pub module
 
-part definitions, values, examples, counts, pointers, meaning, proofs/examples, proofs/counts
+part definitions, values, examples, counts, pointers, meaning
+part proofs/examples, proofs/counts, proofs/pointers
 
 // Definitions that have been checked: no name is repeated, and every name that's used is defined.
 pub type Schema { pub readonly shapes: Map<Text, Shape> }
+  claim every _, shape in @shapes { has_distinct_names(shape) }
 
 // Why `Schema.new` refused some definitions.
 pub type Problem =
@@ -47,6 +49,8 @@ pub fn Schema.new(definitions: [Definition]) -> Schema fails Problem {
 }
 
 fn check_shape(shapes: Map<Text, Shape>, name: Text, shape: Shape) fails Problem {
+  claim if succeeds { has_distinct_names(shape) }
+
   if shape is :primitive(:exactly(count), _) and count.is_zero() {
     fail :primitive_without_values(name)
   }
@@ -70,6 +74,8 @@ fn check_shape(shapes: Map<Text, Shape>, name: Text, shape: Shape) fails Problem
 
 // Returns the position of the first name that's the same as an earlier one.
 fn first_repeat(names: [Text]) -> Size? {
+  claim (result is none) == are_distinct(names)
+
   var seen = Set<Text>()
   for at, name in names {
     if not seen.add(name) { return at }

@@ -70,3 +70,64 @@ pub spec fn fields_of(shape: Shape, case: Int) -> [Field] {
     :variant(cases) => if 0 <= case < cases.size { cases[case].fields } else { [] }
   }
 }
+
+// No two cases have the same name, and nor have two fields of one case.
+pub spec fn has_distinct_names(shape: Shape) -> Bool {
+  (if shape is :variant(cases) { are_distinct(cases.map(case => case.name)) })
+    and every case in 0..case_count(shape) {
+      are_distinct(fields_of(shape, case).map(field => field.name))
+    }
+}
+
+pub spec fn are_distinct(names: [Text]) -> Bool {
+  every j in 0..names.size {
+    every i in 0..j { names[i] != names[j] }
+  }
+}
+
+// Whether the type is `name` inside any number of options, and no list.
+pub spec fn is_inline(type: Type, name: Text) -> Bool {
+  type == :named(name) or (type is :option(inner) and is_inline(inner, name))
+}
+
+// Whether the schema has a field at `place` that stores a `name` inline.
+pub spec fn stores_inline(shapes: Map<Text, Shape>, place: Place, name: Text) -> Bool {
+  shapes.get(place.owner) is some(shape) and has_inline_field(shape, place, name)
+}
+
+pub spec fn has_inline_field(shape: Shape, place: Place, name: Text) -> Bool {
+  match shape {
+    :primitive(_, _) => false
+    :record(fields) => {
+      place.case is none
+        and any field in fields { field.name == place.field and is_inline(field.type, name) }
+    }
+    :variant(cases) => any case in cases {
+      place.case == case.name
+        and any field in case.fields { field.name == place.field and is_inline(field.type, name) }
+    }
+  }
+}
+
+// Whether `outer` stores an `inner` in a field that has no pointer.
+pub spec fn contains_directly(
+  shapes: Map<Text, Shape>,
+  pointers: SpecSet<Place>,
+  outer: Text,
+  inner: Text,
+) -> Bool {
+  any place: Place {
+    place.owner == outer and stores_inline(shapes, place, inner) and not pointers.has(place)
+  }
+}
+
+// Whether each of the types directly contains the next, and the last contains the first.
+pub spec fn is_loop(shapes: Map<Text, Shape>, pointers: SpecSet<Place>, names: [Text]) -> Bool {
+  names.size > 0
+    and contains_directly(shapes, pointers, names[names.size - 1], names[0])
+    and every i in 1..names.size { contains_directly(shapes, pointers, names[i - 1], names[i]) }
+}
+
+pub spec fn has_loop(shapes: Map<Text, Shape>, pointers: SpecSet<Place>) -> Bool {
+  any names: List<Text> { is_loop(shapes, pointers, names) }
+}

@@ -2,6 +2,9 @@
 
 part of inhabit
 
+// A field that stores a value of the type `target` inline.
+type Link { place: Place, target: Text }
+
 // Returns fields whose pointers break every loop of direct containment, in the order that they were
 // defined. None of them can be left out, though another choice may have fewer.
 //
@@ -9,38 +12,122 @@ part of inhabit
 // it leads back to a type that the walk is still inside. The fields that the walk came by are never
 // chosen, so with them, each chosen field makes a loop that no other pointer breaks.
 pub fn Schema.pointers(self) -> Set<Place> {
-  var contents = walk.Graph()
-  for owner, shape in @shapes { contents[owner] = inline_names(shape) }
-  order = walk.finishing_order(contents)
+  claim not has_loop(@shapes, SpecSet.of(result.keys()))
+  claim every place in result { has_loop(@shapes, SpecSet.of(result.keys()).without(place)) }
 
-  var pointers = Set<Place>()
-  for owner, shape in @shapes {
-    for case in 0..shape.case_count() {
-      for at, field in shape.fields(case) {
-        if field.type.inline_name() is some(name) and order[name] >= order[owner] {
-          pointers.put(shape.place(owner, case, at))
-        }
-      }
+  links = all_links(@shapes)
+  graph = containment_graph(@shapes, links)
+  order = walk.finishing_order(graph)
+  pointers = links_going_back(links, order)
+  spec chosen = SpecSet.of(pointers.keys())
+  prove are_chosen_by(@shapes, order, chosen) by { targets_are_unique(@shapes) }
+  proof no_loop_is_left(@shapes, order, chosen)
+  prove every place in pointers { has_loop(@shapes, chosen.without(place)) } by {
+    if links.first_where(link => link.place == place) is some(link) {
+      pointer_is_needed(@shapes, graph, order, chosen, link)
     }
   }
 
   pointers
 }
 
-// The types that a shape's fields store inline.
-fn inline_names(shape: Shape) -> List<Text> {
-  var names = List<Text>()
-  for case in 0..shape.case_count() {
-    for field in shape.fields(case) {
-      if field.type.inline_name() is some(name) { names.push(name) }
+fn all_links(shapes: Map<Text, Shape>) -> List<Link> {
+  claim are_all_links(shapes, result)
+
+  var links = List<Link>()
+  for owner, shape in shapes {
+    invariant every link in links { stores_inline(shapes, link.place, link.target) }
+    invariant every link: Link {
+      if stores_inline(shapes, link.place, link.target) and not _rest.has(link.place.owner) {
+        links.has(link)
+      }
+    }
+
+    links.append(shape_links(owner, shape))
+  }
+
+  links
+}
+
+fn shape_links(owner: Text, shape: Shape) -> List<Link> {
+  claim every link: Link {
+    result.has(link)
+      == (link.place.owner == owner and has_inline_field(shape, link.place, link.target))
+  }
+
+  match shape {
+    :primitive(_, _) => []
+    :record(fields) => field_links(owner, none, fields)
+    :variant(cases) => cases.flat_map(case => field_links(owner, case.name, case.fields))
+  }
+}
+
+fn field_links(owner: Text, case: Text?, fields: [Field]) -> List<Link> {
+  claim every link: Link {
+    result.has(link)
+      == (link.place.owner == owner and link.place.case == case and any field in fields {
+        field.name == link.place.field and is_inline(field.type, link.target)
+      })
+  }
+
+  fields.filter_map(field => {
+    Link { target: try field.type.inline_name(), place: Place { owner, case, field: field.name } }
+  })
+}
+
+fn containment_graph(shapes: Map<Text, Shape>, links: [Link]) -> walk.Graph {
+  claim every link in links { walk.targets_of(result, link.place.owner).has(link.target) }
+  claim every owner, targets in result {
+    every target in targets {
+      any link in links { link.place.owner == owner and link.target == target }
     }
   }
 
-  names
+  var graph = walk.Graph()
+  for name, _ in shapes {
+    invariant every _, targets in graph { targets.is_empty() }
+
+    graph[name] = []
+  }
+
+  for at, next in links {
+    invariant every link in links[..at] {
+      walk.targets_of(graph, link.place.owner).has(link.target)
+    }
+
+    invariant every owner, targets in graph {
+      every target in targets {
+        any link in links { link.place.owner == owner and link.target == target }
+      }
+    }
+
+    graph[next.place.owner].push(next.target)
+  }
+
+  graph
+}
+
+fn links_going_back(links: [Link], order: Map<Text, Size>) -> Set<Place> {
+  claim every place: Place {
+    result.has(place) == any link in links {
+      link.place == place and not walk.is_lower(order, link.target, place.owner)
+    }
+  }
+
+  var places = Set<Place>()
+  for link in links {
+    if order[link.target] >= order[link.place.owner] { places.add(link.place) }
+  }
+
+  places
 }
 
 // An option stores its value inline, while a list already keeps its items behind a pointer.
 fn Type.inline_name(self) -> Str? {
+  claim every name: Text {
+    is_inline(self, name) == (result is some(found) and found == name)
+  }
+
   match self {
     :named(name) => name
     :option(inner) => inner.inline_name()

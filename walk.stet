@@ -89,7 +89,7 @@ fn Walk.finish(edit self, graph: Graph) {
 
 // The rest of this file is only for claims.
 
-pub spec data Route { names: List<Text> }
+pub data Route { names: List<Text> }
 
 pub spec fn Route.joins(self, first: Text, last: Text) -> Bool {
   @names.size > 0 and @names[0] == first and @names[@names.size - 1] == last

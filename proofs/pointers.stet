@@ -1,0 +1,117 @@
+// Why the pointers from pointers.stet break every loop, and each is needed.
+
+part of inhabit
+
+spec fn are_all_links(shapes: Map<Text, Shape>, links: [Link]) -> Bool {
+  every link: Link {
+    links.has(link) == stores_inline(shapes, link.place, link.target)
+  }
+}
+
+// A field has a pointer unless it leads to a lower number in the walk's order.
+spec fn are_chosen_by(
+  shapes: Map<Text, Shape>,
+  order: Map<Text, Size>,
+  pointers: SpecSet<Place>,
+) -> Bool {
+  every place: Place {
+    every target: Text {
+      if stores_inline(shapes, place, target) {
+        pointers.has(place) == not walk.is_lower(order, target, place.owner)
+      }
+    }
+  }
+}
+
+proof fn inline_name_is_unique(type: Type, a: Text, b: Text) {
+  about is_inline(type, a), is_inline(type, b)
+  claim if is_inline(type, a) and is_inline(type, b) { a == b }
+}
+
+// Since names aren't repeated, a Place stands for just one field.
+proof fn targets_are_unique(shapes: Map<Text, Shape>) {
+  require every _, shape in shapes { has_distinct_names(shape) }
+  claim every a: Link {
+    every b: Link {
+      if a.place == b.place
+          and stores_inline(shapes, a.place, a.target)
+          and stores_inline(shapes, b.place, b.target) {
+        a.target == b.target
+      }
+    }
+  }
+}
+
+// The numbers fall at each step of direct containment, so no chain can come back to its start.
+proof fn no_loop_is_left(
+  shapes: Map<Text, Shape>,
+  order: Map<Text, Size>,
+  pointers: SpecSet<Place>,
+) {
+  require are_chosen_by(shapes, order, pointers)
+  claim not has_loop(shapes, pointers)
+
+  prove every outer: Text {
+    every inner: Text {
+      if contains_directly(shapes, pointers, outer, inner) { walk.is_lower(order, inner, outer) }
+    }
+  }
+
+  prove every names: List<Text> { not is_loop(shapes, pointers, names) } by {
+    if is_loop(shapes, pointers, names) { numbers_fall(order, names, names.size - 1) }
+  }
+}
+
+proof fn numbers_fall(order: Map<Text, Size>, names: [Text], end: Int) {
+  require 0 <= end < names.size
+  require every i in 1..names.size { walk.is_lower(order, names[i], names[i - 1]) }
+  claim end == 0 or walk.is_lower(order, names[end], names[0])
+
+  if end > 0 { numbers_fall(order, names, end - 1) }
+}
+
+// The walk found a route from the link's target down to its owner, and no step of that has a
+// pointer.
+proof fn pointer_is_needed(
+  shapes: Map<Text, Shape>,
+  graph: walk.Graph,
+  order: Map<Text, Size>,
+  pointers: SpecSet<Place>,
+  link: Link,
+) {
+  require are_chosen_by(shapes, order, pointers), stores_inline(shapes, link.place, link.target)
+  require every owner, targets in graph {
+    every target in targets {
+      any place: Place {
+        place.owner == owner and stores_inline(shapes, place, target)
+      }
+    }
+  }
+
+  require any route: walk.Route {
+    route.joins(link.target, link.place.owner) and route.descends(graph, order)
+  }
+
+  claim has_loop(shapes, pointers.without(link.place))
+
+  rest = pointers.without(link.place)
+  prove every route: walk.Route {
+    if route.joins(link.target, link.place.owner) and route.descends(graph, order) {
+      has_loop(shapes, rest)
+    }
+  } by {
+    prove contains_directly(shapes, rest, link.place.owner, link.target)
+    prove every i in 1..route.names.size {
+      contains_directly(shapes, rest, route.names[i - 1], route.names[i])
+    } by {
+      prove walk.targets_of(graph, route.names[i - 1]).has(route.names[i])
+      prove every place: Place {
+        if place.owner == route.names[i - 1] and stores_inline(shapes, place, route.names[i]) {
+          not rest.has(place)
+        }
+      }
+    }
+
+    prove is_loop(shapes, rest, route.names)
+  }
+}
