@@ -28,7 +28,13 @@ pub fn Schema.counts(self, max_bits: Size = default_max_bits) -> Map<Text, Count
   for name, shape in @shapes {
     invariant every done, _ in @shapes {
       _rest.has(done)
-        or (counts.get(done) is some(count) and (count is :empty) == not examples.has(done))
+        or (uses.has(done)
+          and counts.get(done) is some(count)
+          and (count is :empty) == not examples.has(done))
+    }
+
+    invariant every _, names in uses {
+      every used in names { @shapes.has(used) }
     }
 
     counts[name] = if examples.has(name) { :unbounded } else { :empty }
@@ -51,6 +57,12 @@ pub fn Schema.counts(self, max_bits: Size = default_max_bits) -> Map<Text, Count
 
 // A case that needs a value of an empty type can't be written, so a loop through it adds no values.
 fn names_in_possible_cases(shape: Shape, examples: Map<Text, Example>) -> List<Text> {
+  claim every name in result {
+    any case in 0..case_count(shape) {
+      any field in fields_of(shape, case) { innermost_name(field.type) == name }
+    }
+  }
+
   var names = List<Text>()
   for case in 0..shape.case_count() {
     fields = shape.fields(case)
@@ -62,6 +74,10 @@ fn names_in_possible_cases(shape: Shape, examples: Map<Text, Example>) -> List<T
 }
 
 fn count_shape(shape: Shape, counts: Map<Text, Count>, max_bits: Size) -> Count {
+  proved require every case in 0..case_count(shape) {
+    every field in fields_of(shape, case) { counts.has(innermost_name(field.type)) }
+  }
+
   claim if any case in 0..case_count(shape) { is_possible(fields_of(shape, case), counts) } {
     result is not :empty
   }
@@ -87,11 +103,15 @@ fn count_shape(shape: Shape, counts: Map<Text, Count>, max_bits: Size) -> Count 
 }
 
 fn count_type(type: Type, counts: Map<Text, Count>, max_bits: Size) -> Count {
+  proved require counts.has(innermost_name(type))
   claim (result is :empty) == is_marked_empty(type, counts)
 
   // Each option adds one value, which is `none`.
   var inner: read Type = type, options = Count.empty
   loop {
+    invariant innermost_name(inner) == innermost_name(type)
+
+    prove if inner is :list(item) { counts.has(innermost_name(item)) }
     match inner {
       :named(name) => return options.plus(counts[name], max_bits)
       :list(:named(name)) if counts[name] is :empty => {

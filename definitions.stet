@@ -58,6 +58,8 @@ fn Shape.case_count(self) -> Size {
 }
 
 fn Shape.fields(self, case: Size) -> [Field] {
+  require case < @case_count()
+
   match self {
     :primitive(_, _) => []
     :record(fields) => fields
@@ -66,12 +68,16 @@ fn Shape.fields(self, case: Size) -> [Field] {
 }
 
 fn Shape.place(self, owner: Str, case: Size, field: Size) -> Place {
+  require case < @case_count(), field < @fields(case).size
+
   case_name: Text? = if self is :variant(cases) { cases[case].name } else { none }
   Place { owner, case: case_name, field: @fields(case)[field].name }
 }
 
 // The name that's inside all of the type's options and lists.
 fn Type.name(self) -> Str {
+  claim result == innermost_name(self)
+
   match self {
     :named(name) => name
     :option(inner) | :list(inner) => inner.name()

@@ -3,12 +3,14 @@
 
 pub module
 
+must only panic explicitly
+
 part definitions, values, examples, counts, pointers, meaning
 part proofs/examples, proofs/counts, proofs/pointers
 
 // Definitions that have been checked: no name is repeated, and every name that's used is defined.
 pub type Schema { pub readonly shapes: Map<Text, Shape> }
-  claim every _, shape in @shapes { has_distinct_names(shape) }
+  claim every _, shape in @shapes { has_distinct_names(shape) and uses_only(shape, @shapes) }
 
 // Why `Schema.new` refused some definitions.
 pub type Problem =
@@ -49,7 +51,7 @@ pub fn Schema.new(definitions: [Definition]) -> Schema fails Problem {
 }
 
 fn check_shape(shapes: Map<Text, Shape>, name: Text, shape: Shape) fails Problem {
-  claim if succeeds { has_distinct_names(shape) }
+  claim if succeeds { has_distinct_names(shape) and uses_only(shape, shapes) }
 
   if shape is :primitive(:exactly(count), _) and count.is_zero() {
     fail :primitive_without_values(name)

@@ -85,8 +85,24 @@ pub spec fn are_distinct(names: [Text]) -> Bool {
   }
 }
 
+// Every name that the shape uses is defined.
+pub spec fn uses_only(shape: Shape, shapes: Map<Text, Shape>) -> Bool {
+  every case in 0..case_count(shape) {
+    every field in fields_of(shape, case) { shapes.has(innermost_name(field.type)) }
+  }
+}
+
+pub spec fn innermost_name(type: Type) -> Text {
+  match type {
+    :named(name) => name
+    :option(inner) | :list(inner) => innermost_name(inner)
+  }
+}
+
 // Whether the type is `name` inside any number of options, and no list.
 pub spec fn is_inline(type: Type, name: Text) -> Bool {
+  claim if result { innermost_name(type) == name }
+
   type == :named(name) or (type is :option(inner) and is_inline(inner, name))
 }
 

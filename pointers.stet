@@ -16,6 +16,7 @@ pub fn Schema.pointers(self) -> Set<Place> {
   claim every place in result { has_loop(@shapes, SpecSet.of(result.keys()).without(place)) }
 
   links = all_links(@shapes)
+  proof links_are_defined(@shapes)
   graph = containment_graph(@shapes, links)
   order = walk.finishing_order(graph)
   pointers = links_going_back(links, order)
@@ -76,6 +77,8 @@ fn field_links(owner: Text, case: Text?, fields: [Field]) -> List<Link> {
 }
 
 fn containment_graph(shapes: Map<Text, Shape>, links: [Link]) -> walk.Graph {
+  proved require every link in links { shapes.has(link.place.owner) }
+  claim every name, _ in shapes { result.has(name) }
   claim every link in links { walk.targets_of(result, link.place.owner).has(link.target) }
   claim every owner, targets in result {
     every target in targets {
@@ -86,11 +89,13 @@ fn containment_graph(shapes: Map<Text, Shape>, links: [Link]) -> walk.Graph {
   var graph = walk.Graph()
   for name, _ in shapes {
     invariant every _, targets in graph { targets.is_empty() }
+    invariant every done, _ in shapes { _rest.has(done) or graph.has(done) }
 
     graph[name] = []
   }
 
   for at, next in links {
+    invariant every name, _ in shapes { graph.has(name) }
     invariant every link in links[..at] {
       walk.targets_of(graph, link.place.owner).has(link.target)
     }
@@ -108,6 +113,7 @@ fn containment_graph(shapes: Map<Text, Shape>, links: [Link]) -> walk.Graph {
 }
 
 fn links_going_back(links: [Link], order: Map<Text, Size>) -> Set<Place> {
+  proved require every link in links { order.has(link.target) and order.has(link.place.owner) }
   claim every place: Place {
     result.has(place) == any link in links {
       link.place == place and not walk.is_lower(order, link.target, place.owner)

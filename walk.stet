@@ -14,6 +14,7 @@ type Visit { name: Text, followed: Size = 0 }
 // the result's entries. An edge leads to a lower number unless it closes a loop, and then the rest
 // of that loop is made of edges that do.
 pub fn finishing_order(graph: Graph) -> Map<Text, Size> {
+  proved require is_closed(graph)
   claim every name, _ in graph { result.has(name) }
   claim every name, targets in graph {
     every target in targets {
@@ -43,7 +44,7 @@ pub fn finishing_order(graph: Graph) -> Map<Text, Size> {
 }
 
 fn Walk.begin(edit self, graph: Graph, root: Text) {
-  proved require @is_sound(graph), @path.is_empty()
+  proved require @is_sound(graph), @path.is_empty(), graph.has(root)
   claim @is_sound(graph)
   claim @entered.has(root) and every name in old @entered { @entered.has(name) }
 
@@ -53,7 +54,8 @@ fn Walk.begin(edit self, graph: Graph, root: Text) {
 
 // Follows the next edge from the end of the path.
 fn Walk.follow(edit self, graph: Graph) {
-  proved require @is_sound(graph), @path.size > 0
+  proved require @is_sound(graph), @path.size > 0, is_closed(graph)
+  proved require @path[@path.size - 1].followed < targets_of(graph, @path[@path.size - 1].name).size
   claim @is_sound(graph)
   claim every name in old @entered { @entered.has(name) }
 
@@ -88,6 +90,13 @@ fn Walk.finish(edit self, graph: Graph) {
 }
 
 // The rest of this file is only for claims.
+
+// Every edge leads to a name that's in the graph.
+pub spec fn is_closed(graph: Graph) -> Bool {
+  every _, targets in graph {
+    every target in targets { graph.has(target) }
+  }
+}
 
 pub data Route { names: List<Text> }
 

@@ -28,6 +28,13 @@ proof fn inline_name_is_unique(type: Type, a: Text, b: Text) {
   claim if is_inline(type, a) and is_inline(type, b) { a == b }
 }
 
+proof fn links_are_defined(shapes: Map<Text, Shape>) {
+  require every _, shape in shapes { uses_only(shape, shapes) }
+  claim every link: Link {
+    if stores_inline(shapes, link.place, link.target) { shapes.has(link.target) }
+  }
+}
+
 // Since names aren't repeated, a Place stands for just one field.
 proof fn targets_are_unique(shapes: Map<Text, Shape>) {
   require every _, shape in shapes { has_distinct_names(shape) }

@@ -30,6 +30,7 @@ spec fn Walk.has_sound_path(self, graph: Graph) -> Bool {
     and (every name in @entered {
       @finished.has(name) or any visit in @path { visit.name == name }
     })
+    and (every name in @entered { graph.has(name) })
     and (every visit in @path { @entered.has(visit.name) and not @finished.has(visit.name) })
     and (every j in 0..@path.size {
       every i in 0..j { @path[i].name != @path[j].name }
