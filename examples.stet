@@ -52,6 +52,8 @@ pub fn Schema.examples(self) -> Map<Text, Example> {
     invariant are_smallest(@shapes, examples)
     invariant drafts.are_sound(@shapes, examples)
     invariant drafts.cover_rest(@shapes, examples)
+    invariant examples.size <= @shapes.size
+    decreases (@shapes.size - examples.size, drafts.complete.size)
 
     spec before = drafts
     draft = drafts.complete.pop(comes_first) else {
@@ -63,6 +65,7 @@ pub fn Schema.examples(self) -> Map<Text, Example> {
     proof first_is_smallest(@shapes, examples, before, draft)
     owner = draft.owner
     examples[owner] = draft.into_example(@shapes)
+    proof pigeonhole(examples.keys(), name => name, @shapes.keys())
     woken = drafts.waiting.swap_remove(owner) else continue
     drafts.advance_all(@shapes, examples, woken)
   }

@@ -4,6 +4,7 @@
 pub module
 
 must only panic explicitly
+must terminate
 
 part definitions, values, examples, counts, pointers, meaning
 part proofs/examples, proofs/counts, proofs/pointers

@@ -33,6 +33,7 @@ pub fn finishing_order(graph: Graph) -> Map<Text, Size> {
     while not walk.path.is_empty() {
       invariant walk.is_sound(graph)
       invariant every name in begun { walk.entered.has(name) }
+      decreases (walk.names_left(graph), walk.path.size, walk.edges_left(graph))
 
       visit = walk.path[walk.path.size - 1]
       if visit.followed < graph[visit.name].size { walk.follow(graph) } else { walk.finish(graph) }
@@ -58,6 +59,10 @@ fn Walk.follow(edit self, graph: Graph) {
   proved require @path[@path.size - 1].followed < targets_of(graph, @path[@path.size - 1].name).size
   claim @is_sound(graph)
   claim every name in old @entered { @entered.has(name) }
+  claim @names_left(graph) < (old self).names_left(graph)
+    or (@names_left(graph) == (old self).names_left(graph)
+      and @path.size == old @path.size
+      and @edges_left(graph) < (old self).edges_left(graph))
 
   edit visit = @path[@path.size - 1]
   next = graph[visit.name][visit.followed]
@@ -65,6 +70,7 @@ fn Walk.follow(edit self, graph: Graph) {
   visit.followed += 1
   if @entered.add(next) { @path.push(Visit { name: next }) }
   prove @has_sound_path(graph)
+  proof pigeonhole(@entered.keys(), each => each, graph.keys())
   proof stays_settled(graph, old self, self)
   prove @is_settled(graph, name, next) by {
     if (old @path).find_where(each => each.name == next) is some(at) {
@@ -81,7 +87,7 @@ fn Walk.finish(edit self, graph: Graph) {
   proved require @path[@path.size - 1].followed
     >= targets_of(graph, @path[@path.size - 1].name).size
   claim @is_sound(graph)
-  claim every name in old @entered { @entered.has(name) }
+  claim identical(@entered, old @entered) and @path.size < old @path.size
 
   visit = @path.remove(@path.size - 1)
   @finished[visit.name] = @finished.size

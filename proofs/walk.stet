@@ -51,6 +51,14 @@ spec fn Walk.is_sound(self, graph: Graph) -> Bool {
     }
 }
 
+spec fn Walk.names_left(self, graph: Graph) -> Int { max(graph.size - @entered.size, 0) }
+
+// How many edges from the end of the path haven't been followed.
+spec fn Walk.edges_left(self, graph: Graph) -> Int {
+  visit = @path.last() else return 0
+  max(targets_of(graph, visit.name).size - visit.followed, 0)
+}
+
 proof fn stays_settled(graph: Graph, before: Walk, after: Walk) {
   require every a: Text {
     every b: Text {
