@@ -82,12 +82,7 @@ fn Drafts.advance_all(
   claim @are_sound(shapes, examples) and @keep(old self)
   claim every draft in old woken { @cover(draft.owner, draft.case) }
 
-  for at, draft in take woken {
-    invariant @are_sound(shapes, examples) and @keep(old self)
-    invariant every i in 0..at { @cover((old woken)[i].owner, (old woken)[i].case) }
-
-    @advance(shapes, examples, draft)
-  }
+  for draft in take woken { @advance(shapes, examples, draft) }
 }
 
 // Fills in as many of the draft's fields as the examples allow, and files it as complete or
@@ -123,8 +118,6 @@ fn Draft.fill(edit self, shapes: Map<Text, Shape>, examples: Map<Text, Example>)
 
   fields = shapes[@owner].fields(@case)
   while fields.get(@members.size) is some(next) {
-    invariant @is_sound(shapes) and @owner == old @owner and @case == old @case
-
     example = match next.type {
       :option(_) => Example { value: Frozen.of(Value.absent), nodes: one() }
       :list(_) => Example { value: Frozen.of(Value.list([])), nodes: one() }
@@ -132,7 +125,6 @@ fn Draft.fill(edit self, shapes: Map<Text, Shape>, examples: Map<Text, Example>)
     }
 
     prove is_smallest(shapes, example.value, next.type)
-    prove example.nodes.value() == node_count(example.value)
     @members.push(Member { name: next.name, value: example.value })
     @nodes = @nodes.add(example.nodes)
   }

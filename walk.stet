@@ -91,7 +91,6 @@ fn Walk.finish(edit self, graph: Graph) {
 
   visit = @path.remove(@path.size - 1)
   @finished[visit.name] = @finished.size
-  prove @has_sound_path(graph)
   proof stays_settled(graph, old self, self)
 }
 

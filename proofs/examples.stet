@@ -99,7 +99,6 @@ proof fn some_draft_is_no_larger(
       }
     } by {
       member = members[draft.members.size]
-      prove node_count(member.value) < node_count(value)
       some_draft_is_no_larger(shapes, examples, drafts, needed, member.value)
     }
   }

@@ -49,7 +49,6 @@ proof fn targets_are_unique(shapes: Map<Text, Shape>) {
   }
 }
 
-// The numbers fall at each step of direct containment, so no chain can come back to its start.
 proof fn no_loop_is_left(
   shapes: Map<Text, Shape>,
   order: Map<Text, Size>,
@@ -58,6 +57,7 @@ proof fn no_loop_is_left(
   require are_chosen_by(shapes, order, pointers)
   claim not has_loop(shapes, pointers)
 
+  // The numbers fall at each step of direct containment, so no chain can come back to its start.
   prove every outer: Text {
     every inner: Text {
       if contains_directly(shapes, pointers, outer, inner) { walk.is_lower(order, inner, outer) }

@@ -71,10 +71,6 @@ proof fn stays_settled(graph: Graph, before: Walk, after: Walk) {
       if before.is_settled(graph, name, target) { after.is_settled(graph, name, target) }
     }
   }
-
-  prove every route: Route {
-    if before.will_descend(graph, route) { after.will_descend(graph, route) }
-  }
 }
 
 // An edge back up the path is settled by the part of the path that it skips.
