@@ -80,7 +80,7 @@ test "a huge count changes nothing else" {
 
 test "counts agree with counting values up to a depth" (seed: u64) {
   var rng = random.new(seed)
-  for _ in 0..20 {
+  for _ in 0..100 {
     // With no more types or fields than this, every finite count fits in an Int.
     definitions = random_definitions(edit rng, 1 + rng.below(4), max_fields: 2)
     counts = Schema.new(definitions).counts()
@@ -99,6 +99,18 @@ test "counts agree with counting values up to a depth" (seed: u64) {
         } else {
           :unbounded
         }
+    }
+  }
+}
+
+test "max_bits hides just the counts that take more bits" (seed: u64) {
+  var rng = random.new(seed)
+  schema = Schema.new(random_definitions(edit rng, 8, max_fields: 2))
+  for max_bits in 0..6 {
+    limited = schema.counts(max_bits)
+    for name, found in schema.counts() {
+      is_over = found is :finite(number) and number.bit_length() > max_bits
+      expect limited[name] == if is_over { :finite_but_huge } else { found }
     }
   }
 }

@@ -20,13 +20,15 @@ pub fn doubling(levels: Size) -> List<Definition> {
   definitions
 }
 
-// Three primitives, and `size` records and variants that refer to them and to each other at random.
-// A variant has up to three cases, and a type is inside up to two options or lists.
+// Three primitives, an empty type, and `size` records and variants that refer to them and to each
+// other at random. A variant has up to three cases, and a type is inside up to two options or
+// lists.
 pub fn random_definitions(edit rng: random.Rng, size: Size, max_fields: Size) -> List<Definition> {
   var definitions: List<Definition> = [
     primitive("T0", values(1), "unit"),
     primitive("T1", values(3), "red"),
     primitive("T2", :unbounded, "0"),
+    variant("T3", []),
   ]
 
   total = definitions.size + size
