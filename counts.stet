@@ -11,6 +11,17 @@ pub type Count =
   | finite_but_huge  // The number takes more bits than the `max_bits` that `counts` was given.
   | unbounded
 
+Count is Shown {
+  fn text(self) -> Text {
+    match self {
+      :empty => "empty"
+      :finite(number) => "{number}"
+      :finite_but_huge => "finite but huge"
+      :unbounded => "unbounded"
+    }
+  }
+}
+
 // This allows about 30,000 decimal digits.
 pub const default_max_bits: Size = 100_000
 

@@ -21,6 +21,11 @@ fn count(take definition: Definition) -> Count {
 
 fn count_of(take type: Type) -> Count { count(record("A", [field("only", type)])) }
 
+test "a count prints" {
+  counts: List<Count> = [:empty, finite(6), :finite_but_huge, :unbounded]
+  expect counts.map(each => "{each}") == ["empty", "6", "finite but huge", "unbounded"]
+}
+
 test "fields multiply, and cases add" {
   flag = field("flag", :named("Bool"))
   expect count(record("A", [])) == finite(1)
