@@ -13,3 +13,10 @@ SPEC.md leaves these open. Each has the answer that the package gives today.
 4. A count is exact, and a type is called unbounded only if it has infinitely many values.
 5. With the chosen pointers, no type directly contains itself.
 6. Taking away any one of the pointers makes some type directly contain itself again.
+
+## Other rules
+- If several cases of a variant are equally small, its example uses the one that was defined first.
+- Pointers come from a depth-first walk in the order of the definitions. A field gets one if it leads back to a type that the walk is still inside, so reordering the definitions can change them.
+- Empty types get pointers too, since a code generator still has to give them a size. A pointer never changes a count or an example.
+- Counts and pointers are listed in the order of the definitions. Examples have no promised order.
+- A name can be any text, and is compared exactly. A case's name only has to be unique in its variant, and a field's in its record or case.

@@ -1,2 +1,78 @@
 # inhabit
-A Stet package that checks mutually recursive data definitions.
+A Stet package that checks mutually recursive data definitions. It says which types are empty, finite or unbounded, counts the finite ones and builds a smallest value of each. For code generators, it picks the fields to store behind a pointer so that every type has a fixed size.
+
+Add it to your project with `stet add PATH/TO/inhabit local/inhabit`.
+
+```stet
+import local/inhabit { Schema, case, field, primitive, record, values, variant }
+
+fn main() {
+  schema = Schema.new([
+    primitive("Bool", values(2), "false"),
+    record("Flags", [field("on", :named("Bool")), field("locked", :option(:named("Bool")))]),
+    variant("Tree", [
+      case("branch", [field("first", :named("Tree")), field("rest", :list(:named("Tree")))]),
+      case("leaf", [field("flags", :named("Flags"))]),
+    ]),
+    record("Loop", [field("next", :named("Loop"))]),
+  ])
+
+  examples = schema.examples()
+  for name, count in schema.counts() {
+    Console.print("{name}: {count}")
+    if examples.get(name) is some(example) { Console.print("  {example.value.abridged(100)}") }
+  }
+
+  for place in schema.pointers() { Console.print("pointer: {place}") }
+}
+```
+```text
+Bool: 2
+  false
+Flags: 6
+  Flags { on: false, locked: none }
+Tree: unbounded
+  Tree.leaf { flags: Flags { on: false, locked: none } }
+Loop: empty
+pointer: Tree.branch.first
+pointer: Loop.next
+```
+demo/main.stet is a longer example.
+
+## Definitions
+| Write | For |
+|-|-|
+| `primitive(name, range, example)` | One of your own types. The range is `values(n)`, `bits(width)`, `:exactly(a big.Nat)` or `:unbounded`. The example is one of its values, spelled however you like. |
+| `record(name, fields)` | A type that has all of its fields. |
+| `variant(name, cases)` | A type that's one of its cases. With no cases, it's empty. |
+| `case(name)`, `case(name, fields)` | A case of a variant. |
+| `field(name, type)` | A field, whose type is `:named(name)`, `:option(type)` or `:list(type)`. |
+
+`Schema.new` takes them in any order. It fails with a `Problem` if a name is repeated or isn't defined, or if a primitive has a count of 0.
+
+## Answers
+| Call | Returns |
+|-|-|
+| `schema.counts()` | A Map from each name to `:empty`, `:finite(big.Nat)`, `:finite_but_huge` or `:unbounded`. |
+| `schema.examples()` | A Map from each type that isn't empty to a smallest `value`, and the number of `nodes` in it. Each primitive, record, case, option and list is one node. |
+| `schema.pointers()` | The Set of fields that need a pointer, each as `Place { owner, case, field }`. An option holds its value directly, and a list doesn't. None of the pointers can be left out, though another choice may have fewer. |
+
+Each takes about linear time, apart from arithmetic on large numbers, and a fraction of a second for 200,000 simple definitions. But a short schema can have enormous answers:
+- A count that takes more than 100,000 bits is `:finite_but_huge`. To change that, call `counts(max_bits: n)`.
+- A smallest value can double in size with each definition. Examples share their parts, so they're still cheap to build, but look at `nodes` before you print, compare or walk all of one. `value.abridged(max_nodes)` prints just the start.
+
+## What's proved
+For every schema:
+- Every example is a value of its type, no value of that type has fewer nodes, and `nodes` is right.
+- A type is counted as `:empty`, and has no example, exactly when it has no finite value.
+- With the chosen pointers, no type directly contains itself. Without any one of them, some type does.
+- A schema holds exactly the definitions that it was given.
+- Every loop and recursion ends, and no index or lookup fails. A call can still run out of memory.
+
+meaning.stet defines these terms.
+
+## What's only tested
+- The numbers in counts, and whether a type that isn't empty is finite or unbounded. These are compared with a slow model on random schemas.
+- That `Schema.new` accepts all sound definitions, and which problem it reports for others.
+- Which of several equally small examples or sets of pointers is chosen, the order of results, and how values print.
+- That very long, wide or deeply nested schemas are handled quickly and don't overflow the stack.
