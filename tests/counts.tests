@@ -1,6 +1,6 @@
 import big
-import inhabit { Count, Definition, Field, Schema, Type }
-import inhabit { bits, case, field, primitive, record, variant }
+import inhabit { Case, Count, Definition, Field, Schema, Type }
+import inhabit { bits, case, field, primitive, record, values, variant }
 import random
 
 import ./schemas { boolean, doubling, holding, random_definitions }
@@ -33,6 +33,38 @@ test "fields multiply, and cases add" {
   expect count(holding("A", ["Bool", "Bool", "Bool"])) == finite(8)
   expect count(variant("A", [case("x"), case("y", [flag]), case("z", [flag])])) == finite(5)
   expect count(holding("A", ["U64", "U64"])) == :finite(big.Nat.from_u64(2).pow(128))
+}
+
+test "every field and case is counted, however many there are" {
+  var fields = List<Field>(), cases = List<Case>(), primitives = List<Definition>()
+  var product = big.Nat.from_u64(1), sum = u64(0)
+  for size in u64(2)..=40 {
+    primitives.push(primitive("P{size}", values(size), "0"))
+    fields.push(field("f{size}", :named("P{size}")))
+    cases.push(case("c{size}", [field("only", :named("P{size}"))]))
+    product = product.mul(big.Nat.from_u64(size))
+    sum += size
+
+    mixed = variant("Mixed", cases + [case("all", fields)])
+    counts = Schema.new(primitives + [record("All", fields), variant("Any", cases), mixed]).counts()
+    expect counts["All"] == :finite(product)
+    expect counts["Any"] == finite(sum)
+    expect counts["Mixed"] == :finite(product.add(big.Nat.from_u64(sum)))
+  }
+}
+
+test "an empty, unbounded or recursive part counts wherever it stands" {
+  at = each(0..8)
+  (odd, as_field, as_case) = each(
+    (Type.named("Never"), Count.empty, finite(14)),
+    (Type.named("Text"), Count.unbounded, Count.unbounded),
+    (Type.named("A"), Count.empty, Count.unbounded),
+    (Type.option(:named("A")), Count.unbounded, Count.unbounded),
+  )
+
+  fields = List.filled_by(8, i => field("f{i}", if i == at { odd } else { :named("Bool") }))
+  expect count(record("A", fields)) == as_field
+  expect count(variant("A", fields.map(only => case(only.name, [only])))) == as_case
 }
 
 test "an option adds one value" {
@@ -71,6 +103,18 @@ test "a count is huge only if it takes more than max_bits" {
   schema = Schema.new(doubling(3))
   expect schema.counts(max_bits: 9)["T3"] == finite(256)
   expect schema.counts(max_bits: 8)["T3"] == :finite_but_huge
+}
+
+test "the default limit is 100,000 bits" {
+  too_many = big.Nat.from_u64(1).shl(100_000)
+  most = too_many.checked_sub(big.Nat.from_u64(1)) else panic("it's positive")
+  schema = Schema.new([
+    primitive("Most", :exactly(most), "0"),
+    record("OneMore", [field("only", :option(:named("Most")))]),
+  ])
+
+  expect schema.counts().values() == [:finite(most), :finite_but_huge]
+  expect schema.counts(max_bits: 100_001)["OneMore"] == :finite(too_many)
 }
 
 test "a huge count changes nothing else" {
