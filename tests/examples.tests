@@ -42,6 +42,21 @@ test "of equally small cases, the first wins" {
   expect example([variant("V", [quick, slow]), boolean()], "V") == `V.quick { flags: [] }`
 }
 
+test "the first of the smallest cases wins, wherever they stand and whichever is ready first" {
+  // A case is larger than the others, or waits for Bool's example, or needs no other type.
+  kinds: List<List<Field>> = [
+    [field("a", :list(:named("Bool"))), field("b", :list(:named("Bool")))],
+    [field("a", :named("Bool"))],
+    [field("a", :list(:named("Bool")))],
+  ]
+
+  chosen = List.filled_by(5, _ => each(0..3))
+  cases = List.filled_by(5, at => case("c{at}", kinds[chosen[at]]))
+  first = chosen.find_where(kind => kind > 0) else 0
+  found = Schema.new([variant("V", cases), boolean()]).examples()["V"].value
+  expect found is :variant(_, name, _) and name == "c{first}"
+}
+
 test "examples with more nodes than an Int can count are built and compared exactly" {
   larger = case("larger", [field("a", :named("T200")), field("b", :named("T0"))])
   smaller = case("smaller", [field("a", :named("T200"))])
