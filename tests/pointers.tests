@@ -42,6 +42,24 @@ test "a loop is broken where it returns to the type that was reached first" {
   expect pointers([b, c, a]) == "A.f0"
 }
 
+test "pointers are listed in the order of the definitions, and not of the walk" {
+  // The walk enters A, C and B, and leaves them in the opposite order.
+  definitions = [holding("A", ["C", "A"]), holding("B", ["B", "A"]), holding("C", ["B", "C"])]
+  expect pointers(definitions) == "A.f1 B.f0 B.f1 C.f1"
+}
+
+test "the pointers and their order are those of a plain recursive walk" (seed: u64) {
+  var rng = random.new(seed)
+  for size in 0..12 {
+    definitions = random_definitions(edit rng, size, max_fields: 5)
+    var seen = Set<Text>(), going_back = Set<Place>()
+    for root in definitions { visit(definitions, [root.name], edit seen, edit going_back) }
+
+    places = definitions.flat_map(each => fields_of(each)).map(((place, _)) => place)
+    expect Schema.new(definitions).pointers().keys() == places.filter(each => going_back.has(each))
+  }
+}
+
 test "every type has a size with the pointers, and some type has none without any one" (seed: u64) {
   var rng = random.new(seed)
   for size in 0..12 {
@@ -85,5 +103,31 @@ fn has_size(type: Type, sized: Set<Text>) -> Bool {
     :named(name) => sized.has(name)
     :option(inner) => has_size(inner, sized)
     :list(_) => true
+  }
+}
+
+// The model of the choice. It visits the last type on the path, and collects the fields that lead
+// back to the path.
+fn visit(
+  definitions: [Definition],
+  path: List<Text>,
+  edit seen: Set<Text>,
+  edit going_back: Set<Place>,
+) {
+  name = path[path.size - 1]
+  if not seen.add(name) { return }
+  definition = definitions.first_where(each => each.name == name) else panic("it's defined")
+  for (place, type) in fields_of(definition) {
+    target = held_directly(type) else continue
+    if path.has(target) { going_back.add(place) }
+    visit(definitions, path + [target], edit seen, edit going_back)
+  }
+}
+
+fn held_directly(type: Type) -> Text? {
+  match type {
+    :named(name) => name
+    :option(inner) => held_directly(inner)
+    :list(_) => none
   }
 }
