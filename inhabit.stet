@@ -7,11 +7,12 @@ must only panic explicitly
 must terminate
 
 part definitions, values, examples, counts, pointers, meaning
-part proofs/examples, proofs/counts, proofs/pointers
+part proofs/examples, proofs/instances, proofs/counts, proofs/pointers
 
 // Definitions that have been checked: no name is repeated, and every name that's used is defined.
 pub type Schema { pub readonly shapes: Map<Text, Shape> }
   claim every _, shape in @shapes { has_distinct_names(shape) and uses_only(shape, @shapes) }
+  claim every _, shape in @shapes { allows_its_example(shape) }
 
 // Why `Schema.new` refused some definitions.
 pub type Problem =
@@ -53,6 +54,7 @@ pub fn Schema.new(definitions: [Definition]) -> Schema fails Problem {
 
 fn check_shape(shapes: Map<Text, Shape>, name: Text, shape: Shape) fails Problem {
   claim if succeeds { has_distinct_names(shape) and uses_only(shape, shapes) }
+  claim if succeeds { allows_its_example(shape) }
 
   if shape is :primitive(:exactly(count), _) and count.is_zero() {
     fail :primitive_without_values(name)

@@ -3,7 +3,7 @@
 part of inhabit
 
 // Whether a value is one of the type's. Every value of a primitive is one node, so its example
-// stands for them all.
+// stands for them all. Counts have to tell them apart, and use `is_instance` instead.
 pub spec fn conforms(shapes: Map<Text, Shape>, value: Value, type: Type) -> Bool {
   match value {
     :absent => type is :option(_)
@@ -56,6 +56,52 @@ pub spec fn is_smallest(shapes: Map<Text, Shape>, value: Value, type: Type) -> B
   conforms(shapes, value, type) and every other: Value {
     if conforms(shapes, other, type) { node_count(value) <= node_count(other) }
   }
+}
+
+// A value, for counting. A Value can't serve, since only one of a primitive's values has a known
+// spelling, and its lists have to fit in memory. Here, numbers and lists have no limit.
+pub spec type Instance =
+  | primitive(Int)             // A primitive's values are numbered from 0.
+  | case(Int, List<Instance>)  // The position of a case, and a value for each of its fields.
+  | absent
+  | present(Instance)
+  | list(List<Instance>)
+
+pub spec fn is_instance(shapes: Map<Text, Shape>, instance: Instance, type: Type) -> Bool {
+  match instance {
+    :absent => type is :option(_)
+    :present(inner) => type is :option(inner_type) and is_instance(shapes, inner, inner_type)
+    :list(items) => {
+      type is :list(item_type) and every item in items { is_instance(shapes, item, item_type) }
+    }
+    :primitive(number) => {
+      type is :named(name)
+        and shapes.get(name) is some(:primitive(range, _))
+        and number >= 0
+        and if range is :exactly(count) { number < count.value() }
+    }
+    :case(case, members) => {
+      type is :named(name)
+        and shapes.get(name) is some(shape)
+        and shape is not :primitive(_, _)
+        and 0 <= case < case_count(shape)
+        and are_instances(shapes, members, fields_of(shape, case))
+    }
+  }
+}
+
+pub spec fn are_instances(shapes: Map<Text, Shape>, members: [Instance], fields: [Field]) -> Bool {
+  members.size == fields.size
+    and every i in 0..members.size { is_instance(shapes, members[i], fields[i].type) }
+}
+
+pub spec fn has_instance(shapes: Map<Text, Shape>, type: Type) -> Bool {
+  any instance: Instance { is_instance(shapes, instance, type) }
+}
+
+// A primitive comes with an example, so it can't have a count of 0.
+pub spec fn allows_its_example(shape: Shape) -> Bool {
+  if shape is :primitive(:exactly(count), _) { count.value() > 0 }
 }
 
 // A record has one case, and a primitive has one with no fields.
