@@ -34,6 +34,12 @@ pub fn Schema.counts(self, max_bits: Size = default_max_bits) -> Map<Text, Count
     result.get(name) is some(count) and (count is :empty) == not has_value(@shapes, name)
   }
 
+  claim every name, _ in @shapes {
+    result[name] is :unbounded or any listing: Listing {
+      listing.is_of(@shapes, name) and result[name].stands_for(listing.instances.size, max_bits)
+    }
+  }
+
   examples = @examples()
   var counts = Map<Text, Count>(), uses = walk.Graph()
   for name, shape in @shapes {
@@ -44,6 +50,7 @@ pub fn Schema.counts(self, max_bits: Size = default_max_bits) -> Map<Text, Count
           and (count is :empty) == not examples.has(done))
     }
 
+    invariant every _, count in counts { count is :empty or count is :unbounded }
     invariant every _, names in uses {
       every used in names { @shapes.has(used) }
     }
@@ -52,17 +59,25 @@ pub fn Schema.counts(self, max_bits: Size = default_max_bits) -> Map<Text, Count
     uses[name] = names_in_possible_cases(shape, examples)
   }
 
+  spec var listings = Listings()
+  proof nothing_is_listed(@shapes, counts, max_bits)
+
   // A type is counted after the types that it uses, unless it's on a loop with one of them. That
   // one is then still marked as unbounded, which is right, since a value can go around the loop any
   // number of times.
   for name, _ in walk.finishing_order(uses) {
     invariant marks_empty_types(@shapes, counts)
+    invariant are_listed(@shapes, counts, listings) and match_in_size(counts, listings, max_bits)
 
     if not examples.has(name) { continue }
     proof has_a_possible_case(@shapes, counts, name, examples[name].value)
-    counts[name] = count_shape(@shapes[name], counts, max_bits)
+    proof shape_is_listed(@shapes, counts, listings, name)
+    counts[name] = count_shape(@shapes[name], counts, max_bits, proof_only(listings))
+    spec listings =
+      listings.with_entry(name, Listing { instances: shape_listing(@shapes[name], listings) })
   }
 
+  proof listings_are_found(@shapes, counts, listings, max_bits)
   counts
 }
 
@@ -84,7 +99,13 @@ fn names_in_possible_cases(shape: Shape, examples: Map<Text, Example>) -> List<T
   names
 }
 
-fn count_shape(shape: Shape, counts: Map<Text, Count>, max_bits: Size) -> Count {
+fn count_shape(
+  shape: Shape,
+  counts: Map<Text, Count>,
+  max_bits: Size,
+  listings: ProofOnly<Listings>,
+) -> Count {
+  proved require allows_its_example(shape), match_in_size(counts, listings, max_bits)
   proved require every case in 0..case_count(shape) {
     every field in fields_of(shape, case) { counts.has(innermost_name(field.type)) }
   }
@@ -92,6 +113,9 @@ fn count_shape(shape: Shape, counts: Map<Text, Count>, max_bits: Size) -> Count 
   claim if any case in 0..case_count(shape) { is_possible(fields_of(shape, case), counts) } {
     result is not :empty
   }
+
+  claim (result is :unbounded) == is_unbounded_shape(shape, counts)
+  claim result.allows(shape_listing(shape, listings).size, max_bits)
 
   if shape is :primitive(range, _) {
     return match range {
@@ -102,25 +126,72 @@ fn count_shape(shape: Shape, counts: Map<Text, Count>, max_bits: Size) -> Count 
 
   var sum = Count.empty
   for case in 0..shape.case_count() {
-    var product = counted(one(), max_bits)
-    for field in shape.fields(case) {
-      product = product.times(count_type(field.type, counts, max_bits), max_bits)
+    invariant if any earlier in 0..case { is_possible(fields_of(shape, earlier), counts) } {
+      sum is not :empty
     }
 
-    sum = sum.plus(product, max_bits)
+    invariant (sum is :unbounded)
+      == any earlier in 0..case { is_unbounded_case(fields_of(shape, earlier), counts) }
+    invariant sum.allows(cases_listing(shape, case, listings).size, max_bits)
+
+    sum = sum.plus(count_fields(shape.fields(case), counts, max_bits, listings), max_bits)
   }
 
   sum
 }
 
-fn count_type(type: Type, counts: Map<Text, Count>, max_bits: Size) -> Count {
-  proved require counts.has(innermost_name(type))
+fn count_fields(
+  fields: [Field],
+  counts: Map<Text, Count>,
+  max_bits: Size,
+  listings: ProofOnly<Listings>,
+) -> Count {
+  proved require match_in_size(counts, listings, max_bits)
+  proved require every field in fields { counts.has(innermost_name(field.type)) }
+  claim (result is :empty) == not is_possible(fields, counts)
+  claim (result is :unbounded) == is_unbounded_case(fields, counts)
+  claim result.allows(rows_listing(fields, listings).size, max_bits)
+
+  var product = counted(one(), max_bits)
+  for at, field in fields {
+    invariant (product is :empty) == not is_possible(fields[..at], counts)
+    invariant (product is :unbounded) == is_unbounded_case(fields[..at], counts)
+    invariant product.allows(rows_listing(fields[..at], listings).size, max_bits)
+
+    factor = count_type(field.type, counts, max_bits, listings)
+    proof times_is_exact(
+      product,
+      rows_listing(fields[..at], listings).size,
+      factor,
+      type_listing(field.type, listings).size,
+      max_bits,
+    )
+    product = product.times(factor, max_bits)
+  }
+
+  product
+}
+
+fn count_type(
+  type: Type,
+  counts: Map<Text, Count>,
+  max_bits: Size,
+  listings: ProofOnly<Listings>,
+) -> Count {
+  proved require counts.has(innermost_name(type)), match_in_size(counts, listings, max_bits)
   claim (result is :empty) == is_marked_empty(type, counts)
+  claim (result is :unbounded) == is_unbounded_type(type, counts)
+  claim result.allows(type_listing(type, listings).size, max_bits)
 
   // Each option adds one value, which is `none`.
   var inner: read Type = type, options = Count.empty
   loop {
     invariant innermost_name(inner) == innermost_name(type)
+    invariant is_unbounded_type(inner, counts) == is_unbounded_type(type, counts)
+    invariant options.stands_for(
+      type_listing(type, listings).size - type_listing(inner, listings).size,
+      max_bits,
+    )
 
     prove if inner is :list(item) { counts.has(innermost_name(item)) }
     match inner {
@@ -156,5 +227,8 @@ fn Count.times(self, other: Count, max_bits: Size) -> Count {
 }
 
 fn counted(take number: big.Nat, max_bits: Size) -> Count {
+  claim if (old number).value() > 0 { result.stands_for((old number).value(), max_bits) }
+
+  proof bits_bound_size(number, max_bits)
   if number.bit_length() > max_bits { :finite_but_huge } else { :finite(number) }
 }

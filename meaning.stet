@@ -99,6 +99,25 @@ pub spec fn has_instance(shapes: Map<Text, Shape>, type: Type) -> Bool {
   any instance: Instance { is_instance(shapes, instance, type) }
 }
 
+pub spec data Listing { instances: List<Instance> }
+
+// Whether the listing has each of the type's values once, and nothing else.
+pub spec fn Listing.is_of(self, shapes: Map<Text, Shape>, name: Text) -> Bool {
+  @instances.all_distinct(instance => instance) and every instance: Instance {
+    @instances.has(instance) == is_instance(shapes, instance, :named(name))
+  }
+}
+
+// Whether the count is the one to give for a type that has `total` values.
+pub spec fn Count.stands_for(self, total: Int, max_bits: Size) -> Bool {
+  match self {
+    :empty => total == 0
+    :finite(number) => total == number.value() and 0 < total < big.power(2, max_bits)
+    :finite_but_huge => total >= big.power(2, max_bits)
+    :unbounded => false
+  }
+}
+
 // A primitive comes with an example, so it can't have a count of 0.
 pub spec fn allows_its_example(shape: Shape) -> Bool {
   if shape is :primitive(:exactly(count), _) { count.value() > 0 }

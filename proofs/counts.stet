@@ -16,6 +16,24 @@ spec fn is_possible(fields: [Field], counts: Map<Text, Count>) -> Bool {
   every field in fields { not is_marked_empty(field.type, counts) }
 }
 
+// Whether the counts so far make a type, a case or a shape unbounded.
+spec fn is_unbounded_type(type: Type, counts: Map<Text, Count>) -> Bool {
+  match type {
+    :named(name) => counts.get(name) is some(:unbounded)
+    :option(inner) => is_unbounded_type(inner, counts)
+    :list(item) => not is_marked_empty(item, counts)
+  }
+}
+
+spec fn is_unbounded_case(fields: [Field], counts: Map<Text, Count>) -> Bool {
+  is_possible(fields, counts) and any field in fields { is_unbounded_type(field.type, counts) }
+}
+
+spec fn is_unbounded_shape(shape: Shape, counts: Map<Text, Count>) -> Bool {
+  shape is :primitive(:unbounded, _)
+    or any case in 0..case_count(shape) { is_unbounded_case(fields_of(shape, case), counts) }
+}
+
 // A value's members show that none of its case's fields has an empty type.
 proof fn has_a_possible_case(
   shapes: Map<Text, Shape>,
