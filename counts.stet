@@ -40,6 +40,10 @@ pub fn Schema.counts(self, max_bits: Size = default_max_bits) -> Map<Text, Count
     }
   }
 
+  claim every name, _ in @shapes {
+    if result[name] is :unbounded { is_infinite(@shapes, name) }
+  }
+
   examples = @examples()
   var counts = Map<Text, Count>(), uses = walk.Graph()
   for name, shape in @shapes {
@@ -55,6 +59,10 @@ pub fn Schema.counts(self, max_bits: Size = default_max_bits) -> Map<Text, Count
       every used in names { @shapes.has(used) }
     }
 
+    invariant every owner, names in uses {
+      @shapes.has(owner) and are_used_by(@shapes[owner], examples, names)
+    }
+
     counts[name] = if examples.has(name) { :unbounded } else { :empty }
     uses[name] = names_in_possible_cases(shape, examples)
   }
@@ -65,11 +73,26 @@ pub fn Schema.counts(self, max_bits: Size = default_max_bits) -> Map<Text, Count
   // A type is counted after the types that it uses, unless it's on a loop with one of them. That
   // one is then still marked as unbounded, which is right, since a value can go around the loop any
   // number of times.
-  for name, _ in walk.finishing_order(uses) {
+  order = walk.finishing_order(uses)
+  proof uses_are_holdings(@shapes, examples, uses)
+  proof loops_grow(@shapes, uses, order)
+  for at in 0..order.size {
     invariant marks_empty_types(@shapes, counts)
     invariant are_listed(@shapes, counts, listings) and match_in_size(counts, listings, max_bits)
 
+    invariant every done, number in order {
+      if number < at and @shapes.has(done) and counts.get(done) is some(:unbounded) {
+        grows(@shapes, :named(done))
+      }
+    }
+
+    name = order.key_at(at)
+    prove order[name] == at and every other, number in order {
+      if number == at { other == name }
+    }
+
     if not examples.has(name) { continue }
+    proof unbounded_shape_grows(@shapes, counts, order, name)
     proof has_a_possible_case(@shapes, counts, name, examples[name].value)
     proof shape_is_listed(@shapes, counts, listings, name)
     counts[name] = count_shape(@shapes[name], counts, max_bits, proof_only(listings))
@@ -78,19 +101,26 @@ pub fn Schema.counts(self, max_bits: Size = default_max_bits) -> Map<Text, Count
   }
 
   proof listings_are_found(@shapes, counts, listings, max_bits)
+  prove every name, _ in @shapes {
+    if counts[name] is :unbounded { is_infinite(@shapes, name) }
+  } by {
+    if counts[name] is :unbounded { growing_is_infinite(@shapes, name) }
+  }
+
   counts
 }
 
 // A case that needs a value of an empty type can't be written, so a loop through it adds no values.
 fn names_in_possible_cases(shape: Shape, examples: Map<Text, Example>) -> List<Text> {
-  claim every name in result {
-    any case in 0..case_count(shape) {
-      any field in fields_of(shape, case) { innermost_name(field.type) == name }
-    }
-  }
+  claim are_used_by(shape, examples, result)
 
   var names = List<Text>()
   for case in 0..shape.case_count() {
+    invariant every name: Text {
+      names.has(name)
+        == any earlier in 0..case { can_use(fields_of(shape, earlier), examples, name) }
+    }
+
     fields = shape.fields(case)
     if fields.any(field => field.type is :named(name) and not examples.has(name)) { continue }
     for field in fields { names.push(field.type.name()) }

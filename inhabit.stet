@@ -7,7 +7,12 @@ must only panic explicitly
 must terminate
 
 part definitions, values, examples, counts, pointers, meaning
-part proofs/examples, proofs/instances, proofs/counts, proofs/finite, proofs/pointers
+part proofs/examples
+part proofs/instances
+part proofs/counts
+part proofs/finite
+part proofs/unbounded
+part proofs/pointers
 
 // Definitions that have been checked: no name is repeated, and every name that's used is defined.
 pub type Schema { pub readonly shapes: Map<Text, Shape> }

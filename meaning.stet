@@ -108,6 +108,15 @@ pub spec fn Listing.is_of(self, shapes: Map<Text, Shape>, name: Text) -> Bool {
   }
 }
 
+// Whether any list of values, however long, leaves out one of the type's.
+pub spec fn is_infinite(shapes: Map<Text, Shape>, name: Text) -> Bool {
+  every listing: Listing {
+    any instance: Instance {
+      is_instance(shapes, instance, :named(name)) and not listing.instances.has(instance)
+    }
+  }
+}
+
 // Whether the count is the one to give for a type that has `total` values.
 pub spec fn Count.stands_for(self, total: Int, max_bits: Size) -> Bool {
   match self {

@@ -16,6 +16,7 @@ type Visit { name: Text, followed: Size = 0 }
 pub fn finishing_order(graph: Graph) -> Map<Text, Size> {
   proved require is_closed(graph)
   claim every name, _ in graph { result.has(name) }
+  claim is_numbered_in_order(result)
   claim every name, targets in graph {
     every target in targets {
       is_lower(result, target, name)
@@ -26,12 +27,13 @@ pub fn finishing_order(graph: Graph) -> Map<Text, Size> {
   var walk = Walk {}
   for root, _ in graph {
     invariant walk.is_sound(graph) and walk.path.is_empty()
+    invariant is_numbered_in_order(walk.finished)
     invariant every name, _ in graph { _rest.has(name) or walk.entered.has(name) }
 
     walk.begin(graph, root)
     spec begun = walk.entered
     while not walk.path.is_empty() {
-      invariant walk.is_sound(graph)
+      invariant walk.is_sound(graph) and is_numbered_in_order(walk.finished)
       invariant every name in begun { walk.entered.has(name) }
       decreases (walk.names_left(graph), walk.path.size, walk.edges_left(graph))
 
@@ -47,6 +49,7 @@ pub fn finishing_order(graph: Graph) -> Map<Text, Size> {
 fn Walk.begin(edit self, graph: Graph, root: Text) {
   proved require @is_sound(graph), @path.is_empty(), graph.has(root)
   claim @is_sound(graph)
+  claim identical(@finished, old @finished)
   claim @entered.has(root) and every name in old @entered { @entered.has(name) }
 
   if @entered.add(root) { @path.push(Visit { name: root }) }
@@ -58,6 +61,7 @@ fn Walk.follow(edit self, graph: Graph) {
   proved require @is_sound(graph), @path.size > 0, is_closed(graph)
   proved require @path[@path.size - 1].followed < targets_of(graph, @path[@path.size - 1].name).size
   claim @is_sound(graph)
+  claim identical(@finished, old @finished)
   claim every name in old @entered { @entered.has(name) }
   claim @names_left(graph) < (old self).names_left(graph)
     or (@names_left(graph) == (old self).names_left(graph)
@@ -87,6 +91,7 @@ fn Walk.finish(edit self, graph: Graph) {
   proved require @path[@path.size - 1].followed
     >= targets_of(graph, @path[@path.size - 1].name).size
   claim @is_sound(graph)
+  claim if is_numbered_in_order(old @finished) { is_numbered_in_order(@finished) }
   claim identical(@entered, old @entered) and @path.size < old @path.size
 
   visit = @path.remove(@path.size - 1)
@@ -101,6 +106,10 @@ pub spec fn is_closed(graph: Graph) -> Bool {
   every _, targets in graph {
     every target in targets { graph.has(target) }
   }
+}
+
+pub spec fn is_numbered_in_order(order: Map<Text, Size>) -> Bool {
+  every at, entry in order.entry_list() { entry.value == at }
 }
 
 pub data Route { names: List<Text> }
