@@ -27,6 +27,7 @@ pub fn Schema.examples(self) -> Map<Text, Example> {
       and example.nodes.value() == node_count(example.value)
   }
 
+  claim every name, example in result { wins_ties(@shapes, example.value, name) }
   claim every name, _ in @shapes { result.has(name) == has_value(@shapes, name) }
 
   var examples = Map<Text, Example>(), drafts = Drafts {}
@@ -50,6 +51,7 @@ pub fn Schema.examples(self) -> Map<Text, Example> {
 
   loop {
     invariant are_smallest(@shapes, examples)
+    invariant every name, example in examples { wins_ties(@shapes, example.value, name) }
     invariant drafts.are_sound(@shapes, examples)
     invariant drafts.cover_rest(@shapes, examples)
     invariant examples.size <= @shapes.size
@@ -135,6 +137,7 @@ fn Draft.fill(edit self, shapes: Map<Text, Shape>, examples: Map<Text, Example>)
 fn Draft.into_example(take self, shapes: Map<Text, Shape>) -> Example {
   proved require @is_sound(shapes), @is_complete(shapes)
   claim conforms(shapes, result.value, :named(old @owner))
+  claim case_of(shapes, old @owner, result.value) <= old @case
   claim result.nodes.value() == node_count(result.value)
   claim result.nodes.value() == (old @nodes).value()
 

@@ -58,6 +58,37 @@ pub spec fn is_smallest(shapes: Map<Text, Shape>, value: Value, type: Type) -> B
   }
 }
 
+pub spec fn members_of(value: Value) -> [Member] {
+  match value {
+    :record(_, members) | :variant(_, _, members) => members
+    else => []
+  }
+}
+
+// Which case of its type a value belongs to.
+pub spec fn case_of(shapes: Map<Text, Shape>, name: Text, value: Value) -> Int {
+  claim if conforms(shapes, value, :named(name)) {
+    shapes.get(name) is some(shape)
+      and 0 <= result < case_count(shape)
+      and members_conform(shapes, members_of(value), fields_of(shape, result))
+      and node_count(value) == 1 + members_of(value).sum(member => node_count(member.value))
+  }
+
+  some(:variant(cases)) = shapes.get(name) else return 0
+  :variant(_, chosen, members) = value else return 0
+  cases.find_where(case => case.name == chosen and members_conform(shapes, members, case.fields))
+    else 0
+}
+
+// Whether no value that's just as small has an earlier case.
+pub spec fn wins_ties(shapes: Map<Text, Shape>, value: Value, name: Text) -> Bool {
+  every other: Value {
+    if conforms(shapes, other, :named(name)) and node_count(other) == node_count(value) {
+      case_of(shapes, name, value) <= case_of(shapes, name, other)
+    }
+  }
+}
+
 // A value, for counting. A Value can't serve, since only one of a primitive's values has a known
 // spelling, and its lists have to fit in memory. Here, numbers and lists have no limit.
 pub spec type Instance =

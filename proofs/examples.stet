@@ -69,7 +69,11 @@ spec fn Drafts.cover_rest(self, shapes: Map<Text, Shape>, examples: Map<Text, Ex
   }
 }
 
-// The heart of the proof. Any value of a type with no example is at least as large as some complete
+spec fn Draft.is_no_worse(self, nodes: Int, case: Int) -> Bool {
+  @nodes.value() < nodes or (@nodes.value() == nodes and @case <= case)
+}
+
+// The heart of the proof. Any value of a type with no example is no better than some complete
 // draft. Either its own case's draft is complete, or that's waiting for the type of one of the
 // value's members, and the same goes for that member.
 proof fn some_draft_is_no_larger(
@@ -81,7 +85,10 @@ proof fn some_draft_is_no_larger(
 ) {
   require drafts.are_sound(shapes, examples), drafts.cover_rest(shapes, examples)
   require not examples.has(name), conforms(shapes, value, :named(name))
-  claim any draft in drafts.complete.items() { draft.nodes.value() <= node_count(value) }
+  claim any draft in drafts.complete.items() {
+    draft.is_no_worse(node_count(value), case_of(shapes, name, value))
+  }
+
   decreases node_count(value)
 
   members = members_of(value)
@@ -94,7 +101,7 @@ proof fn some_draft_is_no_larger(
     prove every needed, waiting in drafts.waiting {
       every draft in waiting {
         if draft.owner == name and draft.case == case {
-          any other in drafts.complete.items() { other.nodes.value() <= node_count(value) }
+          any other in drafts.complete.items() { other.nodes.value() < node_count(value) }
         }
       }
     } by {
@@ -102,26 +109,6 @@ proof fn some_draft_is_no_larger(
       some_draft_is_no_larger(shapes, examples, drafts, needed, member.value)
     }
   }
-}
-
-spec fn members_of(value: Value) -> [Member] {
-  match value {
-    :record(_, members) | :variant(_, _, members) => members
-    else => []
-  }
-}
-
-// Which case of its type a value belongs to.
-spec fn case_of(shapes: Map<Text, Shape>, name: Text, value: Value) -> Int {
-  claim if conforms(shapes, value, :named(name)) {
-    shapes.get(name) is some(shape)
-      and 0 <= result < case_count(shape)
-      and members_conform(shapes, members_of(value), fields_of(shape, result))
-      and node_count(value) == 1 + members_of(value).sum(member => node_count(member.value))
-  }
-
-  some(:variant(cases)) = shapes.get(name) else return 0
-  cases.find_where(case => members_conform(shapes, members_of(value), case.fields)) else 0
 }
 
 proof fn draft_is_no_larger(shapes: Map<Text, Shape>, draft: Draft, members: [Member]) {
@@ -143,7 +130,9 @@ proof fn first_is_smallest(
   require drafts.are_sound(shapes, examples), drafts.cover_rest(shapes, examples)
   require not examples.has(first.owner), is_minimum(first, drafts.complete.items(), comes_first)
   claim every value: Value {
-    if conforms(shapes, value, :named(first.owner)) { first.nodes.value() <= node_count(value) }
+    if conforms(shapes, value, :named(first.owner)) {
+      first.is_no_worse(node_count(value), case_of(shapes, first.owner, value))
+    }
   } by {
     some_draft_is_no_larger(shapes, examples, drafts, first.owner, value)
   }
