@@ -41,13 +41,22 @@ Problem is Shown {
 
 // Checks the definitions, which may refer to each other in any order.
 pub fn Schema.new(definitions: [Definition]) -> Schema fails Problem {
+  claim succeeds == make_a_schema(definitions)
   claim if succeeds { result.shapes.size == definitions.size }
+  claim if succeeds {
+    result.shapes.keys() == definitions.map(definition => definition.name)
+  }
+
   claim if succeeds {
     every definition in definitions { result.shapes.get(definition.name) == definition.shape }
   }
 
   var shapes = Map<Text, Shape>()
-  for definition in definitions {
+  for at, definition in definitions {
+    invariant shapes.keys() == definitions[..at].map(each => each.name)
+    invariant are_distinct(shapes.keys())
+    invariant every earlier in definitions[..at] { shapes.get(earlier.name) == earlier.shape }
+
     if shapes.has(definition.name) { fail :repeated_type(definition.name) }
     shapes[definition.name] = definition.shape
   }
@@ -58,8 +67,8 @@ pub fn Schema.new(definitions: [Definition]) -> Schema fails Problem {
 }
 
 fn check_shape(shapes: Map<Text, Shape>, name: Text, shape: Shape) fails Problem {
-  claim if succeeds { has_distinct_names(shape) and uses_only(shape, shapes) }
-  claim if succeeds { allows_its_example(shape) }
+  claim succeeds
+    == (has_distinct_names(shape) and uses_only(shape, shapes) and allows_its_example(shape))
 
   if shape is :primitive(:exactly(count), _) and count.is_zero() {
     fail :primitive_without_values(name)

@@ -176,6 +176,17 @@ pub spec fn fields_of(shape: Shape, case: Int) -> [Field] {
   }
 }
 
+// No name is repeated or missing, and no primitive has a count of 0.
+pub spec fn make_a_schema(definitions: [Definition]) -> Bool {
+  names = definitions.map(definition => definition.name)
+  are_distinct(names) and every definition in definitions {
+    shape = definition.shape
+    has_distinct_names(shape) and allows_its_example(shape) and every case in 0..case_count(shape) {
+      every field in fields_of(shape, case) { names.has(innermost_name(field.type)) }
+    }
+  }
+}
+
 // No two cases have the same name, and nor have two fields of one case.
 pub spec fn has_distinct_names(shape: Shape) -> Bool {
   (if shape is :variant(cases) { are_distinct(cases.map(case => case.name)) })

@@ -31,6 +31,15 @@ test "different owners may use the same names" {
   expect refusal([variant("A", cases), variant("B", cases), record("C", fields)]) is none
 }
 
+test "a name can be any text, and is compared exactly" {
+  names = ["a", "A", "a ", "", "a.a", "é", "e\u{301}"]
+  fields = List.filled_by(names.size, at => field(names[at], :option(:named(names[at]))))
+  cases = List.filled_by(names.size, at => case(names[at], fields))
+  expect refusal(List.filled_by(names.size, at => variant(names[at], cases))) is none
+  expect refusal([record("a", [field("b", :named("A"))])])
+    == "the field a.b uses the type A, which isn't defined"
+}
+
 test "an unknown type is refused, however it's wrapped" {
   expect refusal([record("A", [field("bs", :list(:option(:named("B"))))])])
     == "the field A.bs uses the type B, which isn't defined"
