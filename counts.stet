@@ -30,6 +30,7 @@ pub const default_max_bits: Size = 100_000
 // Each definition can square the last one's count, so 40 of them can have one that no memory could
 // hold. `max_bits` limits the size of a count, and has no effect on which types are finite.
 pub fn Schema.counts(self, max_bits: Size = default_max_bits) -> Map<Text, Count> {
+  claim result.keys() == @shapes.keys()
   claim every name, _ in @shapes {
     result.get(name) is some(count) and (count is :empty) == not has_value(@shapes, name)
   }
@@ -54,6 +55,7 @@ pub fn Schema.counts(self, max_bits: Size = default_max_bits) -> Map<Text, Count
           and (count is :empty) == not examples.has(done))
     }
 
+    invariant counts.keys() + _rest.keys() == @shapes.keys()
     invariant every _, count in counts { count is :empty or count is :unbounded }
     invariant every _, names in uses {
       every used in names { @shapes.has(used) }
@@ -77,6 +79,7 @@ pub fn Schema.counts(self, max_bits: Size = default_max_bits) -> Map<Text, Count
   proof uses_are_holdings(@shapes, examples, uses)
   proof loops_grow(@shapes, uses, order)
   for at in 0..order.size {
+    invariant counts.keys() == @shapes.keys()
     invariant marks_empty_types(@shapes, counts)
     invariant are_listed(@shapes, counts, listings) and match_in_size(counts, listings, max_bits)
 

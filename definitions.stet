@@ -43,10 +43,18 @@ pub fn case(name: Str, take fields: List<Field> = []) -> Case { Case { name, fie
 pub fn field(name: Str, take type: Type) -> Field { Field { name, type } }
 
 // The range of a primitive that has `count` values.
-pub fn values(count: u64) -> Range { :exactly(big.Nat.from_u64(count)) }
+pub fn values(count: u64) -> Range {
+  claim result is :exactly(number) and number.value() == count
+
+  :exactly(big.Nat.from_u64(count))
+}
 
 // The range of a primitive that has a value for each pattern of `width` bits.
-pub fn bits(width: Size) -> Range { :exactly(big.Nat.from_u64(1).shl(width)) }
+pub fn bits(width: Size) -> Range {
+  claim result is :exactly(number) and number.value() == big.power(2, width)
+
+  :exactly(big.Nat.from_u64(1).shl(width))
+}
 
 // The analyses treat every shape as a choice among cases. A record has one case, and a primitive
 // has one with no fields.
