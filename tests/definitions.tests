@@ -45,6 +45,24 @@ test "an unknown type is refused, however it's wrapped" {
     == "the field A.bs uses the type B, which isn't defined"
 }
 
+test "a problem names the definition, case and field that have it" {
+  fields = ["p", "q", "r", "s"].map(name => field(name, :named("A")))
+  cases = ["w", "x", "y", "z"].map(name => case(name, fields))
+  first = record("A", [])
+  expect refusal([first, record("B", []), record("C", []), record("B", [])])
+    == "the type B is defined twice"
+  expect refusal([first, variant("B", cases + [case("x"), case("last")])])
+    == "the case B.x is defined twice"
+
+  twice = case("bad", fields + [field("q", :named("A")), field("last", :named("A"))])
+  expect refusal([first, variant("B", cases + [twice, case("last")])])
+    == "the field B.bad.q is defined twice"
+
+  unknown = case("bad", fields + [field("t", :named("C")), field("last", :named("A"))])
+  expect refusal([first, variant("B", cases + [unknown, case("last")])])
+    == "the field B.bad.t uses the type C, which isn't defined"
+}
+
 test "a primitive can't have an example and no values" {
   expect refusal([primitive("Never", values(0), "?")])
     == "the primitive Never has an example, but a count of 0"

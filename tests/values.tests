@@ -17,6 +17,14 @@ test "each kind of value prints" {
   expect "{Value.list([Frozen.of(zero()), Frozen.of(Value.absent)])}" == "[0, none]"
 }
 
+test "every member and item prints, in order" {
+  names = ["a", "b", "c", "d", "e"]
+  members = names.map(name => member(name, :primitive("Text", name.upper_ascii())))
+  expect "{Value.record("R", members)}" == `R { a: A, b: B, c: C, d: D, e: E }`
+  expect "{Value.variant("V", "x", members)}" == `V.x { a: A, b: B, c: C, d: D, e: E }`
+  expect "{Value.list(members.map(each => each.value))}" == "[A, B, C, D, E]"
+}
+
 test "a value is abridged only if it has more nodes than the limit" {
   expect pair().abridged(0) == "..."
   expect pair().abridged(2) == `Pair { left: 0, right: ...`
