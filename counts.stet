@@ -69,6 +69,7 @@ pub fn Schema.counts(self, max_bits: Size = default_max_bits) -> Map<Text, Count
     uses[name] = names_in_possible_cases(shape, examples)
   }
 
+  // The values that each count stands for. Only the proof in proofs/finite.stet has them.
   spec var listings = Listings()
   proof nothing_is_listed(@shapes, counts, max_bits)
 
@@ -104,12 +105,7 @@ pub fn Schema.counts(self, max_bits: Size = default_max_bits) -> Map<Text, Count
   }
 
   proof listings_are_found(@shapes, counts, listings, max_bits)
-  prove every name, _ in @shapes {
-    if counts[name] is :unbounded { is_infinite(@shapes, name) }
-  } by {
-    if counts[name] is :unbounded { growing_is_infinite(@shapes, name) }
-  }
-
+  proof growing_types_are_infinite(@shapes)
   counts
 }
 
@@ -159,10 +155,6 @@ fn count_shape(
 
   var sum = Count.empty
   for case in 0..shape.case_count() {
-    invariant if any earlier in 0..case { is_possible(fields_of(shape, earlier), counts) } {
-      sum is not :empty
-    }
-
     invariant (sum is :unbounded)
       == any earlier in 0..case { is_unbounded_case(fields_of(shape, earlier), counts) }
     invariant sum.allows(cases_listing(shape, case, listings).size, max_bits)
@@ -188,18 +180,9 @@ fn count_fields(
   var product = counted(one(), max_bits)
   for at, field in fields {
     invariant (product is :empty) == not is_possible(fields[..at], counts)
-    invariant (product is :unbounded) == is_unbounded_case(fields[..at], counts)
     invariant product.allows(rows_listing(fields[..at], listings).size, max_bits)
 
-    factor = count_type(field.type, counts, max_bits, listings)
-    proof times_is_exact(
-      product,
-      rows_listing(fields[..at], listings).size,
-      factor,
-      type_listing(field.type, listings).size,
-      max_bits,
-    )
-    product = product.times(factor, max_bits)
+    product = product.times(count_type(field.type, counts, max_bits, listings), max_bits)
   }
 
   product

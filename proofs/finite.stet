@@ -59,18 +59,6 @@ spec fn match_in_size(counts: Map<Text, Count>, listings: Listings, max_bits: Si
 
 proof fn bits_bound_size(number: big.Nat, max_bits: Size) {
   claim (number.bit_length() > max_bits) == (number.value() >= big.power(2, max_bits))
-
-  bits = number.bit_length()
-  if bits > max_bits {
-    big.power_of_two_is_monotonic(max_bits, bits - 1)
-  } else {
-    big.power_of_two_is_monotonic(bits, max_bits)
-  }
-}
-
-proof fn times_is_exact(a: Count, a_total: Int, b: Count, b_total: Int, max_bits: Size) {
-  require a.allows(a_total, max_bits), b.allows(b_total, max_bits)
-  claim a.times(b, max_bits).allows(a_total * b_total, max_bits)
 }
 
 // What's in the listings.
@@ -179,13 +167,9 @@ proof fn extended_are_different(rows: [List<Instance>], items: [Instance]) {
     others = items[..items.size - 1]
     added = rows.map(row => row + [last])
     extended_are_different(rows, others)
-    prove every i in 0..rows.size { added[i][..added[i].size - 1] == rows[i] }
-    prove are_different(added)
     prove every row in added { not extended(rows, others).has(row) } by {
       extended_has(rows, others, row)
     }
-
-    joined_are_different(extended(rows, others), added)
   }
 }
 
@@ -256,9 +240,6 @@ proof fn cases_are_different(
       rows_listing(fields_of(shape, end - 1), listings).map(row => Instance.case(end - 1, row))
     cases_are_different(shapes, counts, listings, shape, end - 1)
     rows_are_sound(shapes, counts, listings, fields_of(shape, end - 1))
-    prove every instance in added { not earlier.has(instance) } by {
-      cases_have(shape, end - 1, listings, instance)
-    }
 
     joined_are_different(earlier, added)
   }
@@ -329,10 +310,6 @@ proof fn listings_are_found(
   claim every name, count in counts {
     count is :unbounded or any listing: Listing {
       listing.is_of(shapes, name) and count.stands_for(listing.instances.size, max_bits)
-    }
-  } by {
-    if count is not :unbounded {
-      prove Listing { instances: type_listing(:named(name), listings) }.is_of(shapes, name)
     }
   }
 }

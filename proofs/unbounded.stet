@@ -32,8 +32,6 @@ spec fn grows(shapes: Map<Text, Shape>, type: Type) -> Bool {
 proof fn growth_reaches(shapes: Map<Text, Shape>, type: Type, least: Int) {
   require grows(shapes, type)
   claim reaches(shapes, type, least)
-
-  prove reaches(shapes, type, Bound { least }.least)
 }
 
 proof fn reached_by(shapes: Map<Text, Shape>, instance: Instance, type: Type, least: Int) {
@@ -41,19 +39,18 @@ proof fn reached_by(shapes: Map<Text, Shape>, instance: Instance, type: Type, le
   claim reaches(shapes, type, least)
 }
 
-// A list can't have a value that's heavier than all of its own together.
-proof fn growing_is_infinite(shapes: Map<Text, Shape>, name: Text) {
-  require grows(shapes, :named(name))
-  claim is_infinite(shapes, name)
-
-  prove every listing: Listing {
-    any instance: Instance {
-      is_instance(shapes, instance, :named(name)) and not listing.instances.has(instance)
-    }
+// A value that's heavier than all of a listing's together can't be one of them.
+proof fn growing_types_are_infinite(shapes: Map<Text, Shape>) {
+  claim every name: Text {
+    if grows(shapes, :named(name)) { is_infinite(shapes, name) }
   } by {
-    total = listing.instances.sum(each => weight(each))
-    prove every each in listing.instances { weight(each) <= total }
-    growth_reaches(shapes, :named(name), total + 1)
+    prove every listing: Listing {
+      any instance: Instance {
+        is_instance(shapes, instance, :named(name)) and not listing.instances.has(instance)
+      }
+    } by {
+      growth_reaches(shapes, :named(name), listing.instances.sum(each => weight(each)) + 1)
+    }
   }
 }
 
@@ -257,7 +254,6 @@ proof fn uses_are_holdings(
     }
   } by {
     if shapes.get(owner) is some(shape) {
-      prove are_used_by(shape, examples, uses[owner])
       prove every case in 0..case_count(shape) {
         can_use(fields_of(shape, case), examples, name)
           == is_holding_case(shapes, fields_of(shape, case), name)
@@ -315,7 +311,6 @@ proof fn loop_reaches(shapes: Map<Text, Shape>, names: [Text], owner: Text, leas
   if least > 0 {
     loop_reaches(shapes, names, owner, least - 1)
     route_reaches(shapes, names, names.size - 1, least - 1)
-    prove reaches(shapes, :named(names[0]), least - 1)
     holder_reaches(shapes, owner, names[0], least - 1)
   }
 }
@@ -354,7 +349,6 @@ proof fn loops_grow(shapes: Map<Text, Shape>, uses: walk.Graph, order: Map<Text,
       }
     }
   } by {
-    prove each_holds_next(shapes, route.names)
     prove every bound: Bound { reaches(shapes, :named(owner), bound.least) } by {
       loop_reaches(shapes, route.names, owner, bound.least)
     }
@@ -395,15 +389,11 @@ proof fn unbounded_shape_grows(
         }
       }
     } by {
-      name = innermost_name(field.type)
       names_are_defined(shapes, shape, case)
       prove can_be_written(shapes, fields_of(shape, case))
-      prove is_holding_case(shapes, fields_of(shape, case), name)
-      prove can_hold(shapes, owner, name)
-      if counts.get(name) is some(:unbounded) {
-        growth_reaches(shapes, :named(name), bound.least - 1)
-      }
 
+      // The owner isn't on a loop, so the field's type was counted first, and its count is final.
+      prove walk.is_lower(order, innermost_name(field.type), owner)
       unbounded_type_reaches(shapes, counts, field.type, bound.least - 1)
       owner_reaches(shapes, owner, case, at, bound.least - 1)
     }
