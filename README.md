@@ -64,15 +64,29 @@ Each takes about linear time, apart from arithmetic on large numbers, and a frac
 ## What's proved
 For every schema:
 - Every example is a value of its type, no value of that type has fewer nodes, and `nodes` is right.
+- If several cases of a variant are equally small, the variant's example uses the first.
 - A type is counted as `:empty`, and has no example, exactly when it has no finite value.
+- A type that's counted as `:finite(n)` has exactly n values, and n fits in `max_bits`. One that's `:finite_but_huge` has finitely many, and their number doesn't fit. One that's `:unbounded` has infinitely many.
+- There's one count for each definition, in the order of the definitions.
+- `values(n)` gives a primitive n values, and `bits(width)` gives it 2 to the power `width`.
 - With the chosen pointers, no type directly contains itself. Without any one of them, some type does.
-- A schema holds exactly the definitions that it was given.
-- Every loop and recursion ends, and no index or lookup fails. A call can still run out of memory.
+- `Schema.new` accepts definitions exactly when no name is repeated or undefined and no primitive has a count of 0. The schema then holds just those definitions, in order.
+- Every loop and recursion ends, and no index or lookup fails.
 
-meaning.stet defines these terms.
+meaning.stet defines these terms. The proofs are of the algorithms themselves, and no answer is checked at run time.
+
+### Where the proofs stop
+- They take your word for a primitive's range, and that its example is one of its values.
+- A count treats two values as different if any case, option, list or primitive in them differs, so `none` and `some(none)` are two. A list can be any length, whatever memory could hold.
+- They rely on the claims of Stet's own libraries, such as `big` for the arithmetic.
+- They say nothing about time, or about running out of memory or stack.
 
 ## What's only tested
-- The numbers in counts, and whether a type that isn't empty is finite or unbounded. These are compared with a slow model on random schemas.
-- That `Schema.new` accepts all sound definitions, and which problem it reports for others.
-- Which of several equally small examples or sets of pointers is chosen, the order of results, and how values print.
+- Which pointers are chosen when several sets would do, and the order that they're listed in. Both are compared with a plain recursive walk on random schemas.
+- That `max_bits` is 100,000 by default.
+- That `primitive`, `record`, `variant`, `case` and `field` build the definitions that they say.
+- Which problem `Schema.new` reports when it refuses definitions.
+- How values, counts, places and problems print.
 - That very long, wide or deeply nested schemas are handled quickly and don't overflow the stack.
+
+Counts, examples and pointers are also compared with slow models on random schemas, as a check on the terms in meaning.stet.
