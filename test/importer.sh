@@ -1,5 +1,5 @@
 #!/bin/sh
-# Adds the package to a new project, as README.md says to, and releases a program there. That proves
+# Adds the package to a new project, as README.md says to, and releases programs there. That proves
 # some of the package's claims again, and can fail even though they're proved here.
 set -eu
 
@@ -20,3 +20,6 @@ readme_block stet > src/main.stet
 stet release
 out/main > "$work/printed"
 readme_block text | diff - "$work/printed"
+
+sed 's|^import inhabit|import local/inhabit|' "$package/tests/importer/main.stet" > src/main.stet
+stet release
