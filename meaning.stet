@@ -219,7 +219,11 @@ pub spec fn innermost_name(type: Type) -> Text {
 pub spec fn is_inline(type: Type, name: Text) -> Bool {
   claim if result { innermost_name(type) == name }
 
-  type == :named(name) or (type is :option(inner) and is_inline(inner, name))
+  match type {
+    :named(found) => found == name
+    :option(inner) => is_inline(inner, name)
+    :list(_) => false
+  }
 }
 
 // Whether the schema has a field at `place` that stores a `name` inline.
