@@ -3,8 +3,12 @@
 
 import big
 import inhabit { Definition, Schema, Type, case, field, primitive, record, values, variant }
+import tasks
 
 const size = 200_000
+
+// This is a fixed amount for each definition.
+const linear_memory = tasks.Limits { memory: 2_000 * size }
 
 fn nat(number: Int) -> big.Nat { big.Nat.from_u64(u64(number)) }
 
@@ -57,9 +61,22 @@ fn deep_options() {
   check(schema.pointers().is_empty(), "pointers of nested options")
 }
 
+// Each type holds the last one twice, so the smallest values are enormous. The counts don't say how
+// enormous, and shouldn't pay to find out.
+fn long_doubling() {
+  pairs = List.filled_by(size, at => {
+    record("T{at + 1}", [field("left", :named("T{at}")), field("right", :named("T{at}"))])
+  })
+
+  schema = Schema.new(pairs + [primitive("T0", values(2), "false")])
+  last = tasks.isolated(limits: linear_memory, () => schema.counts()["T{size}"])
+  check(last is :finite_but_huge, "count of a doubling chain")
+}
+
 fn main() {
   long_chain()
   long_loop()
   wide_types()
   deep_options()
+  long_doubling()
 }
