@@ -2,7 +2,8 @@
 // the stack and a quadratic step would take hours.
 
 import big
-import inhabit { Definition, Schema, Type, case, field, primitive, record, values, variant }
+import inhabit { Definition, Field, Schema, Type, case, field, primitive, record, values, variant }
+import random
 import tasks
 
 const size = 200_000
@@ -73,10 +74,44 @@ fn long_doubling() {
   check(last is :finite_but_huge, "count of a doubling chain")
 }
 
+// Whatever a schema's values are like, an answer that's no larger than the schema takes memory in
+// proportion to it. Here, each type is made of the few before it, so values grow exponentially.
+fn random_growth(seed: u64) {
+  var rng = random.new(seed)
+  var definitions: List<Definition> = [primitive("T0", values(2), "false")]
+  for at in 1..size / 2 {
+    definitions.push(
+      if rng.below(4) == 0 {
+        variant("T{at}", ["a", "b"].map(name => case(name, recent_fields(edit rng, at))))
+      } else {
+        record("T{at}", recent_fields(edit rng, at))
+      }
+    )
+  }
+
+  schema = tasks.isolated(limits: linear_memory, () => Schema.new(definitions))
+  counted = tasks.isolated(limits: linear_memory, () => schema.counts(max_bits: 64).size)
+  check(counted == definitions.size, "counts of a random schema")
+  has_none = tasks.isolated(limits: linear_memory, () => schema.pointers().is_empty())
+  check(has_none, "pointers of a random schema")
+}
+
+// Only the fields after the third may be options or lists, which would let a value stay small.
+fn recent_fields(edit rng: random.Rng, owner: Int) -> List<Field> {
+  List.filled_by(3 + rng.below(3), at => {
+    type = Type.named("T{max(0, owner - 1 - rng.below(2))}")
+    field(
+      "f{at}",
+      if at < 3 { type } else if rng.below(2) == 0 { :option(type) } else { :list(type) },
+    )
+  })
+}
+
 fn main() {
   long_chain()
   long_loop()
   wide_types()
   deep_options()
   long_doubling()
+  for seed in u64(0)..3 { random_growth(seed) }
 }
