@@ -65,9 +65,13 @@ pub spec fn members_of(value: Value) -> [Member] {
   }
 }
 
+// A proof's text has no size limit, but a Type's has. So `:named(name)` needs this, or else a name
+// that's in the schema.
+pub spec fn fits_in_a_type(name: Text) -> Bool { name.size <= Size.max_items() }
+
 // Which case of its type a value belongs to.
 pub spec fn case_of(shapes: Map<Text, Shape>, name: Text, value: Value) -> Int {
-  claim if conforms(shapes, value, :named(name)) {
+  claim if fits_in_a_type(name) and conforms(shapes, value, :named(name)) {
     shapes.get(name) is some(shape)
       and 0 <= result < case_count(shape)
       and members_conform(shapes, members_of(value), fields_of(shape, result))

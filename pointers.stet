@@ -18,6 +18,7 @@ pub fn Schema.pointers(self) -> Set<Place> {
   links = all_links(@shapes)
   proof links_are_defined(@shapes)
   graph = containment_graph(@shapes, links)
+  prove edges_are_fields(@shapes, graph)  // An importer's search for the proof is surer with this.
   order = walk.finishing_order(graph)
   pointers = links_going_back(links, order)
   spec chosen = SpecSet.of(pointers.keys())

@@ -41,7 +41,7 @@ proof fn has_a_possible_case(
   name: Text,
   value: Value,
 ) {
-  require marks_empty_types(shapes, counts), conforms(shapes, value, :named(name))
+  require marks_empty_types(shapes, counts), shapes.has(name), conforms(shapes, value, :named(name))
   claim shapes.get(name) is some(shape)
     and any case in 0..case_count(shape) { is_possible(fields_of(shape, case), counts) }
 

@@ -84,7 +84,7 @@ proof fn some_draft_is_no_larger(
   value: Value,
 ) {
   require drafts.are_sound(shapes, examples), drafts.cover_rest(shapes, examples)
-  require not examples.has(name), conforms(shapes, value, :named(name))
+  require shapes.has(name), not examples.has(name), conforms(shapes, value, :named(name))
   claim any draft in drafts.complete.items() {
     draft.is_no_worse(node_count(value), case_of(shapes, name, value))
   }

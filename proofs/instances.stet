@@ -3,7 +3,7 @@
 part of inhabit
 
 pub proof fn instances_match_values(shapes: Map<Text, Shape>, name: Text) {
-  require every _, shape in shapes { allows_its_example(shape) }
+  require fits_in_a_type(name), every _, shape in shapes { allows_its_example(shape) }
   claim has_instance(shapes, :named(name)) == has_value(shapes, name)
 
   prove every value: Value {

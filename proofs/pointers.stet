@@ -77,6 +77,31 @@ proof fn numbers_fall(order: Map<Text, Size>, names: [Text], end: Int) {
   if end > 0 { numbers_fall(order, names, end - 1) }
 }
 
+spec fn edges_are_fields(shapes: Map<Text, Shape>, graph: walk.Graph) -> Bool {
+  every owner, targets in graph {
+    every target in targets {
+      any place: Place {
+        place.owner == owner and stores_inline(shapes, place, target)
+      }
+    }
+  }
+}
+
+// An edge to a lower number has no pointer, and still has none when one is taken away.
+proof fn edge_is_direct(
+  shapes: Map<Text, Shape>,
+  graph: walk.Graph,
+  order: Map<Text, Size>,
+  pointers: SpecSet<Place>,
+  removed: Place,
+  outer: Text,
+  inner: Text,
+) {
+  require are_chosen_by(shapes, order, pointers), edges_are_fields(shapes, graph)
+  require walk.targets_of(graph, outer).has(inner), walk.is_lower(order, inner, outer)
+  claim contains_directly(shapes, pointers.without(removed), outer, inner)
+}
+
 // The walk found a route from the link's target down to its owner, and no step of that has a
 // pointer.
 proof fn pointer_is_needed(
@@ -87,14 +112,7 @@ proof fn pointer_is_needed(
   link: Link,
 ) {
   require are_chosen_by(shapes, order, pointers), stores_inline(shapes, link.place, link.target)
-  require every owner, targets in graph {
-    every target in targets {
-      any place: Place {
-        place.owner == owner and stores_inline(shapes, place, target)
-      }
-    }
-  }
-
+  require edges_are_fields(shapes, graph)
   require any route: walk.Route {
     route.joins(link.target, link.place.owner) and route.descends(graph, order)
   }
@@ -111,12 +129,7 @@ proof fn pointer_is_needed(
     prove every i in 1..route.names.size {
       contains_directly(shapes, rest, route.names[i - 1], route.names[i])
     } by {
-      prove walk.targets_of(graph, route.names[i - 1]).has(route.names[i])
-      prove every place: Place {
-        if place.owner == route.names[i - 1] and stores_inline(shapes, place, route.names[i]) {
-          not rest.has(place)
-        }
-      }
+      edge_is_direct(shapes, graph, order, pointers, link.place, route.names[i - 1], route.names[i])
     }
 
     prove is_loop(shapes, rest, route.names)

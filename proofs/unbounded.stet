@@ -269,6 +269,7 @@ proof fn uses_are_holdings(
 }
 
 proof fn holder_reaches(shapes: Map<Text, Shape>, owner: Text, name: Text, least: Int) {
+  require fits_in_a_type(owner), fits_in_a_type(name)
   require can_hold(shapes, owner, name), reaches(shapes, :named(name), least)
   claim reaches(shapes, :named(owner), least + 1)
 
@@ -290,7 +291,7 @@ spec fn each_holds_next(shapes: Map<Text, Shape>, names: [Text]) -> Bool {
 }
 
 proof fn route_reaches(shapes: Map<Text, Shape>, names: [Text], end: Int, least: Int) {
-  require each_holds_next(shapes, names), 0 <= end < names.size
+  require each_holds_next(shapes, names), 0 <= end < names.size, fits_in_a_type(names[end])
   require reaches(shapes, :named(names[end]), least)
   claim reaches(shapes, :named(names[0]), least + end)
   decreases end
@@ -304,6 +305,7 @@ proof fn route_reaches(shapes: Map<Text, Shape>, names: [Text], end: Int, least:
 // Each time around the loop makes a heavier value.
 proof fn loop_reaches(shapes: Map<Text, Shape>, names: [Text], owner: Text, least: Int) {
   require names.size > 0, each_holds_next(shapes, names), names[names.size - 1] == owner
+  require fits_in_a_type(owner), fits_in_a_type(names[0])
   require can_hold(shapes, owner, names[0]), has_instance(shapes, :named(owner))
   claim reaches(shapes, :named(owner), least)
   decreases max(least, 0)

@@ -7,6 +7,9 @@ package=$PWD
 work=$(mktemp -d)
 trap 'rm -rf "$work"' EXIT
 
+# A user has none of the proofs that this machine has already found.
+export STET_CACHE="$work/cache"
+
 # Prints the first block of README.md that's in the given language.
 readme_block() {
   sed -n "/^\`\`\`$1\$/,\$p" "$package/README.md" | sed -e 1d -e '/^```$/,$d'
