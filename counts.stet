@@ -45,14 +45,14 @@ pub fn Schema.counts(self, max_bits: Size = default_max_bits) -> Map<Text, Count
     if result[name] is :unbounded { is_infinite(@shapes, name) }
   }
 
-  examples = @examples()
+  inhabited = @inhabited()
   var counts = Map<Text, Count>(), uses = walk.Graph()
   for name, shape in @shapes {
     invariant every done, _ in @shapes {
       _rest.has(done)
         or (uses.has(done)
           and counts.get(done) is some(count)
-          and (count is :empty) == not examples.has(done))
+          and (count is :empty) == not inhabited.has(done))
     }
 
     invariant counts.keys() + _rest.keys() == @shapes.keys()
@@ -62,11 +62,11 @@ pub fn Schema.counts(self, max_bits: Size = default_max_bits) -> Map<Text, Count
     }
 
     invariant every owner, names in uses {
-      @shapes.has(owner) and are_used_by(@shapes[owner], examples, names)
+      @shapes.has(owner) and are_used_by(@shapes[owner], inhabited, names)
     }
 
-    counts[name] = if examples.has(name) { :unbounded } else { :empty }
-    uses[name] = names_in_possible_cases(shape, examples)
+    counts[name] = if inhabited.has(name) { :unbounded } else { :empty }
+    uses[name] = names_in_possible_cases(shape, inhabited)
   }
 
   // The values that each count stands for. Only the proof in proofs/finite.stet has them.
@@ -77,7 +77,7 @@ pub fn Schema.counts(self, max_bits: Size = default_max_bits) -> Map<Text, Count
   // one is then still marked as unbounded, which is right, since a value can go around the loop any
   // number of times.
   order = walk.finishing_order(uses)
-  proof uses_are_holdings(@shapes, examples, uses)
+  proof uses_are_holdings(@shapes, inhabited, uses)
   proof loops_grow(@shapes, uses, order)
   for at in 0..order.size {
     invariant counts.keys() == @shapes.keys()
@@ -95,9 +95,9 @@ pub fn Schema.counts(self, max_bits: Size = default_max_bits) -> Map<Text, Count
       if number == at { other == name }
     }
 
-    if not examples.has(name) { continue }
+    if not inhabited.has(name) { continue }
     proof unbounded_shape_grows(@shapes, counts, order, name)
-    proof has_a_possible_case(@shapes, counts, name, examples[name].value)
+    proof has_a_possible_case(@shapes, counts, name)
     proof shape_is_listed(@shapes, counts, listings, name)
     counts[name] = count_shape(@shapes[name], counts, max_bits, proof_only(listings))
     spec listings =
@@ -110,18 +110,18 @@ pub fn Schema.counts(self, max_bits: Size = default_max_bits) -> Map<Text, Count
 }
 
 // A case that needs a value of an empty type can't be written, so a loop through it adds no values.
-fn names_in_possible_cases(shape: Shape, examples: Map<Text, Example>) -> List<Text> {
-  claim are_used_by(shape, examples, result)
+fn names_in_possible_cases(shape: Shape, inhabited: Set<Text>) -> List<Text> {
+  claim are_used_by(shape, inhabited, result)
 
   var names = List<Text>()
   for case in 0..shape.case_count() {
     invariant every name: Text {
       names.has(name)
-        == any earlier in 0..case { can_use(fields_of(shape, earlier), examples, name) }
+        == any earlier in 0..case { can_use(fields_of(shape, earlier), inhabited, name) }
     }
 
     fields = shape.fields(case)
-    if fields.any(field => field.type is :named(name) and not examples.has(name)) { continue }
+    if fields.any(field => field.type is :named(name) and not inhabited.has(name)) { continue }
     for field in fields { names.push(field.type.name()) }
   }
 

@@ -6,9 +6,10 @@ pub module
 must only panic explicitly
 must terminate
 
-part definitions, values, examples, counts, pointers, meaning
+part definitions, values, examples, inhabited, counts, pointers, meaning
 part proofs/examples
 part proofs/instances
+part proofs/inhabited
 part proofs/counts
 part proofs/finite
 part proofs/unbounded

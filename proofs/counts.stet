@@ -35,18 +35,20 @@ spec fn is_unbounded_shape(shape: Shape, counts: Map<Text, Count>) -> Bool {
 }
 
 // A value's members show that none of its case's fields has an empty type.
-proof fn has_a_possible_case(
-  shapes: Map<Text, Shape>,
-  counts: Map<Text, Count>,
-  name: Text,
-  value: Value,
-) {
-  require marks_empty_types(shapes, counts), shapes.has(name), conforms(shapes, value, :named(name))
-  claim shapes.get(name) is some(shape)
-    and any case in 0..case_count(shape) { is_possible(fields_of(shape, case), counts) }
+proof fn has_a_possible_case(shapes: Map<Text, Shape>, counts: Map<Text, Count>, name: Text) {
+  require marks_empty_types(shapes, counts), shapes.has(name), has_value(shapes, name)
+  claim any case in 0..case_count(shapes[name]) {
+    is_possible(fields_of(shapes[name], case), counts)
+  }
 
-  fields = fields_of(shapes[name], case_of(shapes, name, value))
-  prove every i in 0..fields.size { not is_marked_empty(fields[i].type, counts) } by {
-    prove conforms(shapes, members_of(value)[i].value, fields[i].type)
+  prove every value: Value {
+    if conforms(shapes, value, :named(name)) {
+      is_possible(fields_of(shapes[name], case_of(shapes, name, value)), counts)
+    }
+  } by {
+    fields = fields_of(shapes[name], case_of(shapes, name, value))
+    prove every i in 0..fields.size { not is_marked_empty(fields[i].type, counts) } by {
+      prove conforms(shapes, members_of(value)[i].value, fields[i].type)
+    }
   }
 }

@@ -190,16 +190,16 @@ proof fn owner_reaches(shapes: Map<Text, Shape>, owner: Text, case: Int, at: Int
 // The graph that `counts` walks.
 
 // Whether the fields are of a case that can be written, and one of them uses `name`.
-spec fn can_use(fields: [Field], examples: Map<Text, Example>, name: Text) -> Bool {
+spec fn can_use(fields: [Field], inhabited: Set<Text>, name: Text) -> Bool {
   (every field in fields {
-    if field.type is :named(needed) { examples.has(needed) }
+    if field.type is :named(needed) { inhabited.has(needed) }
   }) and any field in fields { innermost_name(field.type) == name }
 }
 
-spec fn are_used_by(shape: Shape, examples: Map<Text, Example>, names: [Text]) -> Bool {
+spec fn are_used_by(shape: Shape, inhabited: Set<Text>, names: [Text]) -> Bool {
   every name: Text {
     names.has(name)
-      == any case in 0..case_count(shape) { can_use(fields_of(shape, case), examples, name) }
+      == any case in 0..case_count(shape) { can_use(fields_of(shape, case), inhabited, name) }
   }
 }
 
@@ -228,23 +228,19 @@ proof fn names_are_defined(shapes: Map<Text, Shape>, shape: Shape, case: Int) {
   }
 }
 
-proof fn uses_are_holdings(
-  shapes: Map<Text, Shape>,
-  examples: Map<Text, Example>,
-  uses: walk.Graph,
-) {
+proof fn uses_are_holdings(shapes: Map<Text, Shape>, inhabited: Set<Text>, uses: walk.Graph) {
   require every _, shape in shapes { allows_its_example(shape) and uses_only(shape, shapes) }
   require every name, _ in shapes {
-    uses.has(name) and examples.has(name) == has_value(shapes, name)
+    uses.has(name) and inhabited.has(name) == has_value(shapes, name)
   }
 
   require every owner, names in uses {
-    shapes.has(owner) and are_used_by(shapes[owner], examples, names)
+    shapes.has(owner) and are_used_by(shapes[owner], inhabited, names)
   }
 
   claim are_holdings(shapes, uses)
 
-  prove every name, _ in shapes { examples.has(name) == has_instance(shapes, :named(name)) } by {
+  prove every name, _ in shapes { inhabited.has(name) == has_instance(shapes, :named(name)) } by {
     instances_match_values(shapes, name)
   }
 
@@ -255,7 +251,7 @@ proof fn uses_are_holdings(
   } by {
     if shapes.get(owner) is some(shape) {
       prove every case in 0..case_count(shape) {
-        can_use(fields_of(shape, case), examples, name)
+        can_use(fields_of(shape, case), inhabited, name)
           == is_holding_case(shapes, fields_of(shape, case), name)
       } by {
         prove every field in fields_of(shape, case) {
