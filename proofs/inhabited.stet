@@ -72,6 +72,7 @@ proof fn case_gives_value(shapes: Map<Text, Shape>, owner: Text, case: Int) {
     }
   }
 
+  // That made an Instance, and a type that has one also has a Value.
   instances_match_values(shapes, owner)
 }
 

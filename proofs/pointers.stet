@@ -125,6 +125,7 @@ proof fn pointer_is_needed(
       has_loop(shapes, rest)
     }
   } by {
+    // With its pointer gone, the link itself leads back to the start of the route.
     prove contains_directly(shapes, rest, link.place.owner, link.target)
     prove every i in 1..route.names.size {
       contains_directly(shapes, rest, route.names[i - 1], route.names[i])
@@ -132,6 +133,6 @@ proof fn pointer_is_needed(
       edge_is_direct(shapes, graph, order, pointers, link.place, route.names[i - 1], route.names[i])
     }
 
-    prove is_loop(shapes, rest, route.names)
+    prove is_loop(shapes, rest, route.names)  // So the route is the loop.
   }
 }
