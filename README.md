@@ -59,7 +59,9 @@ demo/main.stet is a longer example.
 
 Each takes about linear time, apart from arithmetic on large numbers, and a fraction of a second for 200,000 simple definitions. But a short schema can have enormous answers:
 - A count that takes more than 100,000 bits is `:finite_but_huge`. To change that, call `counts(max_bits: n)`.
+- A primitive's range is kept in full, whatever `max_bits` is, so `bits(width)` takes `width` bits of memory.
 - A smallest value can double in size with each definition. Examples share their parts, so they're still cheap to build, but look at `nodes` before you print, compare or walk all of one. `value.abridged(max_nodes)` prints just the start.
+- `nodes` is exact and has no limit, so `examples()` takes 2.5 GB for 200,000 definitions that each double the last. `counts()` and `pointers()` don't pay for that.
 
 ## What's proved
 For every schema:
@@ -87,6 +89,7 @@ meaning.stet defines these terms. The proofs are of the algorithms themselves, a
 - That `primitive`, `record`, `variant`, `case` and `field` build the definitions that they say.
 - Which problem `Schema.new` reports when it refuses definitions.
 - How values, counts, places and problems print.
-- That very long, wide or deeply nested schemas are handled quickly and don't overflow the stack.
+- That very long, wide or deeply nested schemas are handled quickly and don't overflow the stack, and that `counts` and `pointers` take little memory however large the examples are.
+- That another project can add the package, rely on its claims and be released.
 
 Counts, examples and pointers are also compared with slow models on random schemas, as a check on the terms in meaning.stet.
