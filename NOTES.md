@@ -1,24 +1,44 @@
 # Notes
 
 ## Open questions
-SPEC.md leaves these open. Each has the answer that the package gives today.
-- **What is a node?** Each primitive, record, variant case, option and list in a value is one node. Fields and pointers are none.
-- **Can a record or a variant be anonymous, or a definition be an alias?** No. A field's type is a name inside any number of options and lists, so every loop has a field to put a pointer in. Write an alias as a record with one field.
-- **Must the pointers be as few as possible?** No. The spec asks that none can be removed, and the fewest is NP-hard to find. The gap can be large. If Statement has one field of type Expression, and each of Expression's 1,000 cases holds an optional Statement, defining Statement first gives 1,000 pointers, and defining it second gives one.
-- **Must two places always print differently?** No. A name may contain a dot, so the field `c` of the record `a.b` and the field `c` of the case `b` of `a` both print as `a.b.c`. Their `Place`s differ, so a code generator should use those. The alternative is to quote such names.
-- **Should an example's `nodes` and a primitive's range have a limit, as a count does?** No. Both are exact, and README.md says what that can cost. A limit would make schemas from strangers safer to check, but would need a way to say "too large" in `examples()` and `bits`.
+None.
 
 ## Rules that must always hold
 1. Every example is a value of the type that it's given for.
 2. No value of that type has fewer nodes than its example.
 3. A type is called empty only if it has no finite value, and every other type gets an example.
 4. A count is exact, and a type is called unbounded only if it has infinitely many values.
-5. With the chosen pointers, no type directly contains itself.
-6. Taking away any one of the pointers makes some type directly contain itself again.
+5. With the pointers from `pointers()`, no type directly contains itself.
+6. Taking away any one of those pointers makes some type directly contain itself again.
+7. A layout meets every demand, and no type in it directly contains itself.
+8. Only a demanded or published pointer can be spare.
+9. A layout orders each type after all that it directly contains.
+10. Demands are refused for a loop only if no choice of pointers could meet them.
+11. If a layout is published, the demands are kept, and types, cases and fields are only added or reordered, then no published field changes.
 
 ## Other rules
-- If several cases of a variant are equally small, its example uses the one that was defined first.
-- Pointers come from a depth-first walk in the order of the definitions. A field gets one if it leads back to a type that the walk is still inside, so reordering the definitions can change them.
-- Empty types get pointers too, since a code generator still has to give them a size. A pointer never changes a count or an example.
-- Counts and pointers are listed in the order of the definitions. Examples have no promised order.
+### Definitions
 - A name can be any text, and is compared exactly. A case's name only has to be unique in its variant, and a field's in its record or case.
+- No record or variant is anonymous, and no definition is an alias. A field's type is a name inside any number of options and lists, so every loop has a field to put a pointer in. Write an alias as a record with one field.
+- Two places may print alike. The field `c` of the record `a.b` and the field `c` of the case `b` of `a` both print as `a.b.c`. Their `Place`s differ, so a code generator should use those.
+
+### Counts and examples
+- Each primitive, record, variant case, option and list in a value is one node. Fields and pointers are none.
+- If several cases of a variant are equally small, its example uses the one that was defined first.
+- A count that takes more than `max_bits` bits, which is 100,000 by default, is only called finite but huge.
+- An example's `nodes` and a primitive's range are exact, and have no limit.
+- Counts are listed in the order of the definitions. Examples have no promised order.
+
+### Pointers
+- `pointers()` walks depth first, in the order of the definitions. A field gets a pointer if it leads back to a type that the walk is still inside, so reordering the definitions can change them. They're listed in the order of the definitions.
+- The pointers needn't be as few as possible, which is NP-hard to find, and the gap can be large. If Statement has one field of type Expression, and each of Expression's 1,000 cases holds an optional Statement, defining Statement first gives 1,000 pointers, and defining it second gives one.
+- Empty types get pointers and layouts too, since a code generator still has to give them a size. A pointer never changes a count or an example.
+
+### Layouts
+- A layout takes the fields that are demanded as pointers or inline, and those that were published as pointers or inline. The order and repeats of those lists don't matter. A demand may name any field, and published fields that no longer exist are ignored.
+- A demand outranks what was published. Apart from that, a demanded or published pointer stays, even if no loop needs it.
+- Each other field is inline, unless it would close a loop with the inline fields that rank before it. The ranks are: demanded inline, published inline, left inline by `pointers()`, and the rest. Within a rank, the field that's defined first comes first.
+- A pointer is spare if it could be taken away, alone, without making a loop. A field is changed if it was published one way and is now the other.
+- Pointers, inline, spare and changed fields are listed in the order of the definitions. The layout's order has every type once, and of those that could come next, the one that's defined first does.
+- A layout is refused if a demand names a field that doesn't exist, if a field is in both demands or both published lists (whether it exists or not), or if the fields demanded inline form a loop. A loop's fields are listed once each, from the one that's defined first, so that each holds the owner of the next. Of several problems, any one may be reported.
+- Whatever the lists hold, five seconds is enough for 2,000 types with 10,000 fields that all refer to each other, and for 200,000 types in a chain or a chain of small loops, in any order of definition.
