@@ -30,6 +30,9 @@ type Search {
 
 type Visit { node: Size, depth: Level }
 
+// A node that isn't listed yet, though the ends of its first `checked` edges are.
+type Pending { node: Size, checked: Size = 0 }
+
 pub fn Dag.new(node_count: Size) -> Dag {
   no_edges = List.filled(node_count, List<Edge>())
   Dag { levels: List.filled(node_count, 0), outgoing: no_edges, incoming: no_edges }
@@ -67,6 +70,32 @@ pub fn Dag.make_way(edit self, edge: Edge) -> List<Edge>? {
 
     if met is some(node) { return ahead.trail(node).reversed() + behind.trail(node) }
   }
+}
+
+// Lists every node after all that its edges lead to. Of those that could come next, the lowest
+// number does.
+pub fn Dag.ends_first(self) -> Set<Size> {
+  var listed = Set<Size>(), ready = Heap<Pending>()
+  var waiting = List.filled(@levels.size, List<Pending>())  // By the node that each waits for.
+  for node in 0..@levels.size { ready.push(Pending { node }, is_lower) }
+  loop {
+    var pending = ready.pop(is_lower) else return listed
+    if pending.check(self, listed) is some(needed) {
+      waiting[needed].push(pending)
+    } else if listed.add(pending.node) {
+      for woken in replace(edit waiting[pending.node], []) { ready.push(woken, is_lower) }
+    }
+  }
+}
+
+// Gets past as many edges as it can. If any are left, it returns the node that the next leads to.
+fn Pending.check(edit self, dag: Dag, listed: Set<Size>) -> Size? {
+  while dag.outgoing[@node].get(@checked) is some(edge) {
+    if not listed.has(edge.to) { return edge.to }
+    @checked += 1
+  }
+
+  none
 }
 
 // Moves the nodes that the search passed on toward its limit, keeping their order. None moves back,
@@ -147,3 +176,4 @@ fn Search.trail(self, end: Size) -> List<Edge> {
 }
 
 fn is_nearer(a: Visit, b: Visit) -> Bool { a.depth < b.depth }
+fn is_lower(a: Pending, b: Pending) -> Bool { a.node < b.node }
