@@ -1,12 +1,12 @@
 // Checks mutually recursive data definitions: which have a value, how many values they have, what
-// a smallest one looks like, and which fields need a pointer.
+// a smallest one looks like, which fields need a pointer, and how to lay the types out.
 
 pub module
 
 must only panic explicitly
 must terminate
 
-part definitions, values, examples, inhabited, counts, pointers, meaning
+part definitions, values, examples, inhabited, counts, pointers, layout, meaning
 part proofs/examples
 part proofs/instances
 part proofs/inhabited

@@ -1,0 +1,133 @@
+// Chooses pointers that meet a code generator's demands, and an order to write the types in.
+
+part of inhabit
+
+import ./dag { Dag, Edge }
+
+// The lists of fields are in the order of the definitions.
+pub data Layout {
+  pointers: List<Place>,
+  inline: List<Place>,  // Every other field.
+  order: List<Text>,    // Every type, after all that it directly contains.
+}
+
+// Why `Schema.layout` refused what it was asked for.
+pub type LayoutProblem =
+  | unknown_field(Place)
+  | demanded_both_ways(Place)
+  | inline_loop(List<Place>)  // Each field holds the owner of the next, and the last, of the first.
+
+LayoutProblem is Shown {
+  fn text(self) -> Text {
+    match self {
+      :unknown_field(place) => "a demand names the field {place}, which doesn't exist"
+      :demanded_both_ways(place) => "the field {place} is demanded both as a pointer and inline"
+      :inline_loop(places) =>
+        "the fields demanded inline form a loop: {places.map(place => "{place}").join(", ")}"
+    }
+  }
+}
+
+// What a generator asks of a layout.
+type Wishes { demanded_pointers: Set<Place>, demanded_inline: Set<Place> }
+
+// Where fields would form a loop, those with a lower rank stay inline.
+type Rank = Int where 0 <= it <= last_rank
+
+const demanded_rank = 0
+const last_rank = 2
+
+// Returns a layout that meets the demands. With none, its pointers are those of `pointers()`.
+//
+// Each field that isn't demanded as a pointer is inline, unless it would close a loop with the
+// inline fields that rank before it.
+pub fn Schema.layout(self, demanded_pointers: [Place] = [], demanded_inline: [Place] = []) -> Layout
+    fails LayoutProblem {
+  places = all_places(@shapes)
+  wishes = Wishes {
+    demanded_pointers: Set.of(demanded_pointers),
+    demanded_inline: Set.of(demanded_inline),
+  }
+
+  wishes.check(Set.of(places))
+
+  var nesting = Nesting.new(@shapes)
+  usual = @pointers()
+  closers = nesting.hold_by_rank(nesting.links.map(link => wishes.rank(link.place, usual)))
+  pointers = Set.of(places.filter(place => wishes.keeps_pointer(place) or closers.has(place)))
+  Layout {
+    pointers: pointers.keys(),
+    inline: places.filter(place => not pointers.has(place)),
+    order: nesting.dag.ends_first().map(node => @shapes.key_at(node)),
+  }
+}
+
+fn all_places(shapes: Map<Text, Shape>) -> List<Place> {
+  var places = List<Place>()
+  for owner, shape in shapes {
+    for case in 0..shape.case_count() {
+      for field in 0..shape.fields(case).size { places.push(shape.place(owner, case, field)) }
+    }
+  }
+
+  places
+}
+
+fn Wishes.check(self, known: Set<Place>) fails LayoutProblem {
+  for place in @demanded_pointers {
+    if not known.has(place) { fail :unknown_field(place) }
+  }
+
+  for place in @demanded_inline {
+    if not known.has(place) { fail :unknown_field(place) }
+    if @demanded_pointers.has(place) { fail :demanded_both_ways(place) }
+  }
+}
+
+// Whether the field has a pointer even if no loop needs it.
+fn Wishes.keeps_pointer(self, place: Place) -> Bool { @demanded_pointers.has(place) }
+
+// A field that keeps its pointer has no rank.
+fn Wishes.rank(self, place: Place, usual_pointers: Set<Place>) -> Rank? {
+  if @keeps_pointer(place) { return none }
+  if @demanded_inline.has(place) { return demanded_rank }
+  if usual_pointers.has(place) { last_rank } else { 1 }
+}
+
+// The fields that could hold a type directly, and a graph of those that do. A type's node is its
+// position in the schema, and an edge's id is its position in `links` and `edges`.
+type Nesting { links: List<Link>, edges: List<Edge>, dag: Dag }
+
+fn Nesting.new(shapes: Map<Text, Shape>) -> Nesting {
+  links = all_links(shapes)
+  edges = List.filled_by(links.size, id => {
+    Edge { id, from: node_of(shapes, links[id].place.owner), to: node_of(shapes, links[id].target) }
+  })
+
+  Nesting { links, edges, dag: Dag.new(shapes.size) }
+}
+
+fn node_of(shapes: Map<Text, Shape>, name: Text) -> Size {
+  shapes.position(name) else panic("a schema defines every name that it uses")
+}
+
+// Adds each link that has a rank to the graph, and returns those that would have closed a loop.
+fn Nesting.hold_by_rank(edit self, ranks: [Rank?]) -> Set<Place> fails LayoutProblem {
+  var closers = Set<Place>()
+  for rank in 0..last_rank + 1 {
+    for id, edge in @edges {
+      if ranks[id] != rank { continue }
+      path = @dag.add(edge) else continue
+      if rank == demanded_rank { fail :inline_loop(loop_fields(@links, [edge] + path)) }
+      closers.add(@links[id].place)
+    }
+  }
+
+  closers
+}
+
+// Names the fields of a loop, beginning with the one that was defined first.
+fn loop_fields(links: [Link], edges: [Edge]) -> List<Place> {
+  first = edges.find_min_by(edge => edge.id) else panic("a loop has an edge")
+  (edges[first..] + edges[..first]).map(edge => links[edge.id].place)
+}

@@ -1,0 +1,133 @@
+import inhabit {
+  Definition, Layout, LayoutProblem, Place, Schema, bits, case, field, primitive, record, variant,
+}
+import random
+
+import ./schemas { holding, random_definitions }
+
+// The schema S of the ticket's cases is made of these four.
+fn int() -> Definition { primitive("Int", bits(64), "0") }
+
+fn expr() -> Definition {
+  variant("Expr", [
+    case("num", [field("value", :named("Int"))]),
+    case("add", [field("sum", :named("Sum"))]),
+    case("block", [field("body", :named("Block"))]),
+  ])
+}
+
+fn sum() -> Definition {
+  record("Sum", [field("left", :named("Expr")), field("right", :named("Expr"))])
+}
+
+fn block() -> Definition {
+  record("Block", [field("items", :list(:named("Expr"))), field("last", :option(:named("Expr")))])
+}
+
+fn syntax() -> Schema { Schema.new([int(), expr(), sum(), block()]) }
+
+fn place(text: Str) -> Place {
+  match text.split('.').list() {
+    [owner, name] => Place { owner, case: none, field: name }
+    [owner, case_name, name] => Place { owner, case: case_name, field: name }
+    else => panic("{text} isn't a place")
+  }
+}
+
+// Reads a list such as "Sum.left Expr.add.sum".
+fn places(text: Str) -> List<Place> { text.words().map(word => place(word)) }
+
+fn refusal(schema: Schema, pointers: Str = "", inline: Str = "") -> LayoutProblem {
+  _ = schema.layout(places(pointers), places(inline)) catch problem { return problem }
+  panic("it wasn't refused")
+}
+
+test "with nothing asked for, each type comes after all that it holds" {
+  expect syntax().layout() == Layout {
+    pointers: places("Sum.left Sum.right Block.last"),
+    inline: places("Expr.num.value Expr.add.sum Expr.block.body Block.items"),
+    order: ["Int", "Sum", "Block", "Expr"],
+  }
+}
+
+test "with nothing asked for, the pointers are those of pointers()" (seed: u64) {
+  var rng = random.new(seed)
+  for size in 0..12 {
+    schema = Schema.new(random_definitions(edit rng, size, max_fields: 5))
+    expect schema.layout().pointers == schema.pointers().keys()
+  }
+}
+
+test "a field that's demanded inline moves the pointer to another part of its loop" {
+  expect syntax().layout(demanded_inline: places("Sum.left")) == Layout {
+    pointers: places("Expr.add.sum Block.last"),
+    inline: places("Expr.num.value Expr.block.body Sum.left Sum.right Block.items"),
+    order: ["Int", "Block", "Expr", "Sum"],
+  }
+}
+
+test "a demanded pointer stays, even if no loop needs it" {
+  expect syntax().layout(demanded_pointers: places("Block.items Sum.left Expr.add.sum")) == Layout {
+    pointers: places("Expr.add.sum Sum.left Block.items Block.last"),
+    inline: places("Expr.num.value Expr.block.body Sum.right"),
+    order: ["Int", "Block", "Expr", "Sum"],
+  }
+}
+
+test "empty types are laid out too" {
+  schema = Schema.new([
+    record("A", [field("b", :named("B"))]),
+    record("B", [field("a", :named("A"))]),
+    record("C", []),
+  ])
+
+  expect schema.layout()
+    == Layout { pointers: places("B.a"), inline: places("A.b"), order: ["B", "A", "C"] }
+  expect schema.layout(demanded_pointers: places("A.b B.a"))
+    == Layout { pointers: places("A.b B.a"), inline: [], order: ["A", "B", "C"] }
+}
+
+test "a schema with no definitions has an empty layout" {
+  expect Schema.new([]).layout() == Layout { pointers: [], inline: [], order: [] }
+}
+
+test "demands that form a loop are refused" {
+  problem = refusal(syntax(), inline: "Sum.right Block.items Expr.add.sum")
+  expect problem == :inline_loop(places("Expr.add.sum Sum.right"))
+  expect "{problem}" == "the fields demanded inline form a loop: Expr.add.sum, Sum.right"
+}
+
+test "a demand has to name a field" {
+  problem = refusal(syntax(), pointers: "Expr.sum")
+  expect problem == :unknown_field(place("Expr.sum"))
+  expect "{problem}" == "a demand names the field Expr.sum, which doesn't exist"
+  expect refusal(syntax(), inline: "Sum.add.left") == :unknown_field(place("Sum.add.left"))
+}
+
+test "a field can't be in both demands" {
+  problem = refusal(syntax(), pointers: "Sum.left", inline: "Sum.left")
+  expect problem == :demanded_both_ways(place("Sum.left"))
+  expect "{problem}" == "the field Sum.left is demanded both as a pointer and inline"
+}
+
+test "a loop is listed from its first field, in the order that they hold each other" {
+  schema = Schema.new([
+    holding("Outside", ["C"]),
+    holding("A", ["D"]),
+    holding("B", ["A"]),
+    holding("C", ["B", "C"]),
+    holding("D", ["C"]),
+  ])
+
+  expect refusal(schema, inline: "D.f0 C.f0 B.f0 A.f0 Outside.f0")
+    == :inline_loop(places("A.f0 D.f0 C.f0 B.f0"))
+  expect refusal(schema, inline: "C.f1 C.f1") == :inline_loop(places("C.f1"))
+}
+
+test "places that print alike are told apart" {
+  fields = [field("c", :named("a"))]
+  schema = Schema.new([record("a.b", fields), variant("a", [case("b", fields)])])
+  in_record = Place { owner: "a.b", case: none, field: "c" }
+  in_case = Place { owner: "a", case: "b", field: "c" }
+  expect schema.layout(demanded_inline: [in_record]).pointers == [in_case]
+}
