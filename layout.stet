@@ -1,4 +1,5 @@
-// Chooses pointers that meet a code generator's demands, and an order to write the types in.
+// Chooses pointers that meet a code generator's demands and keep to what it published before, and
+// an order to write the types in.
 
 part of inhabit
 
@@ -7,14 +8,16 @@ import ./dag { Dag, Edge }
 // The lists of fields are in the order of the definitions.
 pub data Layout {
   pointers: List<Place>,
-  inline: List<Place>,  // Every other field.
-  order: List<Text>,    // Every type, after all that it directly contains.
+  inline: List<Place>,   // Every other field.
+  changed: List<Place>,  // The fields that were published one way, and are now the other.
+  order: List<Text>,     // Every type, after all that it directly contains.
 }
 
 // Why `Schema.layout` refused what it was asked for.
 pub type LayoutProblem =
   | unknown_field(Place)
   | demanded_both_ways(Place)
+  | published_both_ways(Place)
   | inline_loop(List<Place>)  // Each field holds the owner of the next, and the last, of the first.
 
 LayoutProblem is Shown {
@@ -22,6 +25,7 @@ LayoutProblem is Shown {
     match self {
       :unknown_field(place) => "a demand names the field {place}, which doesn't exist"
       :demanded_both_ways(place) => "the field {place} is demanded both as a pointer and inline"
+      :published_both_ways(place) => "the field {place} was published both as a pointer and inline"
       :inline_loop(places) =>
         "the fields demanded inline form a loop: {places.map(place => "{place}").join(", ")}"
     }
@@ -29,24 +33,40 @@ LayoutProblem is Shown {
 }
 
 // What a generator asks of a layout.
-type Wishes { demanded_pointers: Set<Place>, demanded_inline: Set<Place> }
+type Wishes {
+  demanded_pointers: Set<Place>,
+  demanded_inline: Set<Place>,
+  published_pointers: Set<Place>,
+  published_inline: Set<Place>,
+}
 
 // Where fields would form a loop, those with a lower rank stay inline.
 type Rank = Int where 0 <= it <= last_rank
 
 const demanded_rank = 0
-const last_rank = 2
+const last_rank = 3
 
-// Returns a layout that meets the demands. With none, its pointers are those of `pointers()`.
+// Returns a layout that meets the demands. To keep it stable as the schema grows, pass the
+// `pointers` and `inline` of the last layout as what was published. With four empty lists, its
+// pointers are those of `pointers()`.
 //
-// Each field that isn't demanded as a pointer is inline, unless it would close a loop with the
-// inline fields that rank before it.
-pub fn Schema.layout(self, demanded_pointers: [Place] = [], demanded_inline: [Place] = []) -> Layout
-    fails LayoutProblem {
+// A demand outranks what was published, and otherwise a demanded or published pointer stays. Each
+// other field is inline, unless it would close a loop with the inline fields that rank before it.
+// First come the fields that are demanded inline, then those published inline, then those that
+// `pointers()` leaves inline, and then the rest. Each rank is in the order of the definitions.
+pub fn Schema.layout(
+  self,
+  demanded_pointers: [Place] = [],
+  demanded_inline: [Place] = [],
+  published_pointers: [Place] = [],
+  published_inline: [Place] = [],
+) -> Layout fails LayoutProblem {
   places = all_places(@shapes)
   wishes = Wishes {
     demanded_pointers: Set.of(demanded_pointers),
     demanded_inline: Set.of(demanded_inline),
+    published_pointers: Set.of(published_pointers),
+    published_inline: Set.of(published_inline),
   }
 
   wishes.check(Set.of(places))
@@ -58,6 +78,7 @@ pub fn Schema.layout(self, demanded_pointers: [Place] = [], demanded_inline: [Pl
   Layout {
     pointers: pointers.keys(),
     inline: places.filter(place => not pointers.has(place)),
+    changed: places.filter(place => wishes.is_change(place, pointers.has(place))),
     order: nesting.dag.ends_first().map(node => @shapes.key_at(node)),
   }
 }
@@ -82,16 +103,28 @@ fn Wishes.check(self, known: Set<Place>) fails LayoutProblem {
     if not known.has(place) { fail :unknown_field(place) }
     if @demanded_pointers.has(place) { fail :demanded_both_ways(place) }
   }
+
+  for place in @published_inline {
+    if @published_pointers.has(place) { fail :published_both_ways(place) }
+  }
 }
 
 // Whether the field has a pointer even if no loop needs it.
-fn Wishes.keeps_pointer(self, place: Place) -> Bool { @demanded_pointers.has(place) }
+fn Wishes.keeps_pointer(self, place: Place) -> Bool {
+  @demanded_pointers.has(place)
+    or (@published_pointers.has(place) and not @demanded_inline.has(place))
+}
 
 // A field that keeps its pointer has no rank.
 fn Wishes.rank(self, place: Place, usual_pointers: Set<Place>) -> Rank? {
   if @keeps_pointer(place) { return none }
   if @demanded_inline.has(place) { return demanded_rank }
-  if usual_pointers.has(place) { last_rank } else { 1 }
+  if @published_inline.has(place) { return 1 }
+  if usual_pointers.has(place) { last_rank } else { 2 }
+}
+
+fn Wishes.is_change(self, place: Place, has_pointer: Bool) -> Bool {
+  if has_pointer { @published_inline.has(place) } else { @published_pointers.has(place) }
 }
 
 // The fields that could hold a type directly, and a graph of those that do. A type's node is its

@@ -37,8 +37,28 @@ fn place(text: Str) -> Place {
 // Reads a list such as "Sum.left Expr.add.sum".
 fn places(text: Str) -> List<Place> { text.words().map(word => place(word)) }
 
-fn refusal(schema: Schema, pointers: Str = "", inline: Str = "") -> LayoutProblem {
-  _ = schema.layout(places(pointers), places(inline)) catch problem { return problem }
+// Lays the schema out with S's own layout as what was published.
+fn after_syntax(schema: Schema, demanded_inline: Str = "") -> Layout {
+  first = syntax().layout()
+  schema.layout([], places(demanded_inline), first.pointers, first.inline)
+}
+
+fn refusal(
+  schema: Schema,
+  pointers: Str = "",
+  inline: Str = "",
+  published_pointers: Str = "",
+  published_inline: Str = "",
+) -> LayoutProblem {
+  _ = schema.layout(
+    places(pointers),
+    places(inline),
+    places(published_pointers),
+    places(published_inline),
+  ) catch problem {
+    return problem
+  }
+
   panic("it wasn't refused")
 }
 
@@ -46,6 +66,7 @@ test "with nothing asked for, each type comes after all that it holds" {
   expect syntax().layout() == Layout {
     pointers: places("Sum.left Sum.right Block.last"),
     inline: places("Expr.num.value Expr.add.sum Expr.block.body Block.items"),
+    changed: [],
     order: ["Int", "Sum", "Block", "Expr"],
   }
 }
@@ -62,6 +83,7 @@ test "a field that's demanded inline moves the pointer to another part of its lo
   expect syntax().layout(demanded_inline: places("Sum.left")) == Layout {
     pointers: places("Expr.add.sum Block.last"),
     inline: places("Expr.num.value Expr.block.body Sum.left Sum.right Block.items"),
+    changed: [],
     order: ["Int", "Block", "Expr", "Sum"],
   }
 }
@@ -70,8 +92,56 @@ test "a demanded pointer stays, even if no loop needs it" {
   expect syntax().layout(demanded_pointers: places("Block.items Sum.left Expr.add.sum")) == Layout {
     pointers: places("Expr.add.sum Sum.left Block.items Block.last"),
     inline: places("Expr.num.value Expr.block.body Sum.right"),
+    changed: [],
     order: ["Int", "Block", "Expr", "Sum"],
   }
+}
+
+test "published fields stay as they were when the schema grows and is reordered" {
+  :variant(cases) = expr().shape else panic("Expr is a variant")
+  grown = variant("Expr", cases + [case("neg", [field("of", :named("Expr"))])])
+  schema = Schema.new([sum(), block(), grown, int()])
+  expect after_syntax(schema) == Layout {
+    pointers: places("Sum.left Sum.right Block.last Expr.neg.of"),
+    inline: places("Block.items Expr.num.value Expr.add.sum Expr.block.body"),
+    changed: [],
+    order: ["Sum", "Block", "Int", "Expr"],
+  }
+
+  expect schema.layout() == Layout {
+    pointers: places("Block.last Expr.add.sum Expr.neg.of"),
+    inline: places("Sum.left Sum.right Block.items Expr.num.value Expr.block.body"),
+    changed: [],
+    order: ["Block", "Int", "Expr", "Sum"],
+  }
+}
+
+test "a published field changes if its new type closes a loop, and one that's gone is ignored" {
+  schema = Schema.new([
+    int(),
+    expr(),
+    record("Sum", [field("left", :named("Int"))]),
+    record("Block", [field("items", :named("Expr")), field("last", :option(:named("Expr")))]),
+  ])
+
+  expect after_syntax(schema) == Layout {
+    pointers: places("Sum.left Block.items Block.last"),
+    inline: places("Expr.num.value Expr.add.sum Expr.block.body"),
+    changed: places("Block.items"),
+    order: ["Int", "Sum", "Block", "Expr"],
+  }
+}
+
+test "a demand outranks what was published" {
+  expect after_syntax(syntax(), demanded_inline: "Sum.left") == Layout {
+    pointers: places("Expr.add.sum Sum.right Block.last"),
+    inline: places("Expr.num.value Expr.block.body Sum.left Block.items"),
+    changed: places("Expr.add.sum Sum.left"),
+    order: ["Int", "Block", "Expr", "Sum"],
+  }
+
+  items = places("Block.items")
+  expect syntax().layout(demanded_pointers: items, published_inline: items).changed == items
 }
 
 test "empty types are laid out too" {
@@ -81,14 +151,19 @@ test "empty types are laid out too" {
     record("C", []),
   ])
 
-  expect schema.layout()
-    == Layout { pointers: places("B.a"), inline: places("A.b"), order: ["B", "A", "C"] }
+  expect schema.layout() == Layout {
+    pointers: places("B.a"),
+    inline: places("A.b"),
+    changed: [],
+    order: ["B", "A", "C"],
+  }
+
   expect schema.layout(demanded_pointers: places("A.b B.a"))
-    == Layout { pointers: places("A.b B.a"), inline: [], order: ["A", "B", "C"] }
+    == Layout { pointers: places("A.b B.a"), inline: [], changed: [], order: ["A", "B", "C"] }
 }
 
 test "a schema with no definitions has an empty layout" {
-  expect Schema.new([]).layout() == Layout { pointers: [], inline: [], order: [] }
+  expect Schema.new([]).layout() == Layout { pointers: [], inline: [], changed: [], order: [] }
 }
 
 test "demands that form a loop are refused" {
@@ -108,6 +183,14 @@ test "a field can't be in both demands" {
   problem = refusal(syntax(), pointers: "Sum.left", inline: "Sum.left")
   expect problem == :demanded_both_ways(place("Sum.left"))
   expect "{problem}" == "the field Sum.left is demanded both as a pointer and inline"
+}
+
+test "a field can't be in both published lists, even if it's gone" {
+  for name in ["Sum.left", "Gone.field"] {
+    problem = refusal(syntax(), published_pointers: name, published_inline: name)
+    expect problem == :published_both_ways(place(name))
+    expect "{problem}" == "the field {name} was published both as a pointer and inline"
+  }
 }
 
 test "a loop is listed from its first field, in the order that they hold each other" {
