@@ -8,9 +8,10 @@ import ./dag { Dag, Edge }
 // The lists of fields are in the order of the definitions.
 pub data Layout {
   pointers: List<Place>,
-  inline: List<Place>,   // Every other field.
+  inline: List<Place>,  // Every other field.
+  spare: List<Place>,  // The pointers that could each be taken away, alone, without making a loop.
   changed: List<Place>,  // The fields that were published one way, and are now the other.
-  order: List<Text>,     // Every type, after all that it directly contains.
+  order: List<Text>,  // Every type, after all that it directly contains.
 }
 
 // Why `Schema.layout` refused what it was asked for.
@@ -75,9 +76,11 @@ pub fn Schema.layout(
   usual = @pointers()
   closers = nesting.hold_by_rank(nesting.links.map(link => wishes.rank(link.place, usual)))
   pointers = Set.of(places.filter(place => wishes.keeps_pointer(place) or closers.has(place)))
+  needed = nesting.needed_among(pointers)
   Layout {
     pointers: pointers.keys(),
     inline: places.filter(place => not pointers.has(place)),
+    spare: places.filter(place => pointers.has(place) and not needed.has(place)),
     changed: places.filter(place => wishes.is_change(place, pointers.has(place))),
     order: nesting.dag.ends_first().map(node => @shapes.key_at(node)),
   }
@@ -157,6 +160,16 @@ fn Nesting.hold_by_rank(edit self, ranks: [Rank?]) -> Set<Place> fails LayoutPro
   }
 
   closers
+}
+
+// Returns the pointers whose links would each close a loop, if they were added to the graph.
+fn Nesting.needed_among(edit self, pointers: Set<Place>) -> Set<Place> {
+  var needed = Set<Place>()
+  for id, link in @links {
+    if pointers.has(link.place) and @dag.make_way(@edges[id]) is not none { needed.add(link.place) }
+  }
+
+  needed
 }
 
 // Names the fields of a loop, beginning with the one that was defined first.

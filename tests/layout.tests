@@ -66,6 +66,7 @@ test "with nothing asked for, each type comes after all that it holds" {
   expect syntax().layout() == Layout {
     pointers: places("Sum.left Sum.right Block.last"),
     inline: places("Expr.num.value Expr.add.sum Expr.block.body Block.items"),
+    spare: [],
     changed: [],
     order: ["Int", "Sum", "Block", "Expr"],
   }
@@ -83,6 +84,7 @@ test "a field that's demanded inline moves the pointer to another part of its lo
   expect syntax().layout(demanded_inline: places("Sum.left")) == Layout {
     pointers: places("Expr.add.sum Block.last"),
     inline: places("Expr.num.value Expr.block.body Sum.left Sum.right Block.items"),
+    spare: [],
     changed: [],
     order: ["Int", "Block", "Expr", "Sum"],
   }
@@ -92,6 +94,7 @@ test "a demanded pointer stays, even if no loop needs it" {
   expect syntax().layout(demanded_pointers: places("Block.items Sum.left Expr.add.sum")) == Layout {
     pointers: places("Expr.add.sum Sum.left Block.items Block.last"),
     inline: places("Expr.num.value Expr.block.body Sum.right"),
+    spare: places("Sum.left Block.items"),
     changed: [],
     order: ["Int", "Block", "Expr", "Sum"],
   }
@@ -104,6 +107,7 @@ test "published fields stay as they were when the schema grows and is reordered"
   expect after_syntax(schema) == Layout {
     pointers: places("Sum.left Sum.right Block.last Expr.neg.of"),
     inline: places("Block.items Expr.num.value Expr.add.sum Expr.block.body"),
+    spare: [],
     changed: [],
     order: ["Sum", "Block", "Int", "Expr"],
   }
@@ -111,6 +115,7 @@ test "published fields stay as they were when the schema grows and is reordered"
   expect schema.layout() == Layout {
     pointers: places("Block.last Expr.add.sum Expr.neg.of"),
     inline: places("Sum.left Sum.right Block.items Expr.num.value Expr.block.body"),
+    spare: [],
     changed: [],
     order: ["Block", "Int", "Expr", "Sum"],
   }
@@ -127,6 +132,7 @@ test "a published field changes if its new type closes a loop, and one that's go
   expect after_syntax(schema) == Layout {
     pointers: places("Sum.left Block.items Block.last"),
     inline: places("Expr.num.value Expr.add.sum Expr.block.body"),
+    spare: places("Sum.left"),
     changed: places("Block.items"),
     order: ["Int", "Sum", "Block", "Expr"],
   }
@@ -136,6 +142,7 @@ test "a demand outranks what was published" {
   expect after_syntax(syntax(), demanded_inline: "Sum.left") == Layout {
     pointers: places("Expr.add.sum Sum.right Block.last"),
     inline: places("Expr.num.value Expr.block.body Sum.left Block.items"),
+    spare: places("Sum.right"),
     changed: places("Expr.add.sum Sum.left"),
     order: ["Int", "Block", "Expr", "Sum"],
   }
@@ -154,16 +161,23 @@ test "empty types are laid out too" {
   expect schema.layout() == Layout {
     pointers: places("B.a"),
     inline: places("A.b"),
+    spare: [],
     changed: [],
     order: ["B", "A", "C"],
   }
 
-  expect schema.layout(demanded_pointers: places("A.b B.a"))
-    == Layout { pointers: places("A.b B.a"), inline: [], changed: [], order: ["A", "B", "C"] }
+  expect schema.layout(demanded_pointers: places("A.b B.a")) == Layout {
+    pointers: places("A.b B.a"),
+    inline: [],
+    spare: places("A.b B.a"),
+    changed: [],
+    order: ["A", "B", "C"],
+  }
 }
 
 test "a schema with no definitions has an empty layout" {
-  expect Schema.new([]).layout() == Layout { pointers: [], inline: [], changed: [], order: [] }
+  expect Schema.new([]).layout()
+    == Layout { pointers: [], inline: [], spare: [], changed: [], order: [] }
 }
 
 test "demands that form a loop are refused" {
