@@ -73,7 +73,7 @@ test "every type has a size with the pointers, and some type has none without an
 }
 
 // The model. Like a compiler, it gives a type a size once all that the type holds has one.
-fn can_lay_out(definitions: [Definition], chosen: Set<Place>) -> Bool {
+pub fn can_lay_out(definitions: [Definition], chosen: Set<Place>) -> Bool {
   var sized = Set<Text>()
   for _ in definitions {
     for definition in definitions {
@@ -86,7 +86,7 @@ fn can_lay_out(definitions: [Definition], chosen: Set<Place>) -> Bool {
   sized.size == definitions.size
 }
 
-fn fields_of(definition: Definition) -> List<(Place, Type)> {
+pub fn fields_of(definition: Definition) -> List<(Place, Type)> {
   match definition.shape {
     :primitive(_, _) => []
     :record(fields) => placed(definition.name, none, fields)
@@ -124,7 +124,7 @@ fn visit(
   }
 }
 
-fn held_directly(type: Type) -> Text? {
+pub fn held_directly(type: Type) -> Text? {
   match type {
     :named(name) => name
     :option(inner) => held_directly(inner)
