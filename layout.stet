@@ -75,12 +75,13 @@ pub fn Schema.layout(
   var nesting = Nesting.new(@shapes)
   usual = @pointers()
   closers = nesting.hold_by_rank(nesting.links.map(link => wishes.rank(link.place, usual)))
-  pointers = Set.of(places.filter(place => wishes.keeps_pointer(place) or closers.has(place)))
-  needed = nesting.needed_among(pointers)
+  kept = Set.of(places.filter(place => wishes.keeps_pointer(place)))
+  pointers = Set.of(places.filter(place => kept.has(place) or closers.has(place)))
+  needed = nesting.needed_among(kept)  // The others are already known to close loops.
   Layout {
     pointers: pointers.keys(),
     inline: places.filter(place => not pointers.has(place)),
-    spare: places.filter(place => pointers.has(place) and not needed.has(place)),
+    spare: places.filter(place => kept.has(place) and not needed.has(place)),
     changed: places.filter(place => wishes.is_change(place, pointers.has(place))),
     order: nesting.dag.ends_first().map(node => @shapes.key_at(node)),
   }
