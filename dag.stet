@@ -58,7 +58,7 @@ pub fn Dag.new(node_count: Size) -> Dag {
   Dag { levels: List.filled(node_count, 0), outgoing: no_edges, incoming: no_edges }
 }
 
-// Adds the edge, unless there's a path from its end back to its start. Then it returns that path.
+// Adds the edge, unless it would close a loop. Then it returns that loop, beginning with the edge.
 pub fn Dag.add(edit self, edge: Edge) -> List<Edge>? {
   proved require @fits(edge)
   claim @size() == (old self).size()
@@ -66,11 +66,9 @@ pub fn Dag.add(edit self, edge: Edge) -> List<Edge>? {
     @has(other) == ((old self).has(other) or (other == edge and result is none))
   }
 
-  claim if result is some(path) {
-    @is_path(path, edge.to, edge.from) and not (old self).rises(edge)
-  }
+  claim if result is some(edges) { @is_loop_with(edge, edges) }
 
-  if @make_way(edge) is some(path) { return path }
+  if @make_way(edge) is some(edges) { return edges }
   @outgoing[edge.from].push(edge)
   @incoming[edge.to].push(edge)
   none
@@ -80,13 +78,9 @@ pub fn Dag.add(edit self, edge: Edge) -> List<Edge>? {
 pub fn Dag.make_way(edit self, edge: Edge) -> List<Edge>? {
   proved require @fits(edge)
   claim @has_same_edges(old self)
-  claim if result is some(path) {
-    @is_path(path, edge.to, edge.from) and not (old self).rises(edge)
-  } else {
-    @rises(edge)
-  }
+  claim if result is some(edges) { @is_loop_with(edge, edges) } else { @rises(edge) }
 
-  if edge.from == edge.to { return [] }
+  if edge.from == edge.to { return [edge] }
   if @levels[edge.from] < @levels[edge.to] { return none }
 
   var ahead = Search.new(self, :forward, edge.to), behind = Search.new(self, :backward, edge.from)
@@ -115,7 +109,7 @@ pub fn Dag.make_way(edit self, edge: Edge) -> List<Edge>? {
     }
 
     if met is some(node) {
-      return ahead.trail(self, node).reversed() + behind.trail(self, node)
+      return [edge] + ahead.trail(self, node).reversed() + behind.trail(self, node)
     }
   }
 }
@@ -377,12 +371,12 @@ pub spec fn Dag.level(self, node: Int) -> Int { @levels.get(node) else 0 }
 // Every edge of the graph does, and edges that do can't form a loop.
 pub spec fn Dag.rises(self, edge: Edge) -> Bool { @level(edge.from) < @level(edge.to) }
 
-pub spec fn Dag.is_path(self, path: [Edge], from: Int, to: Int) -> Bool {
-  if path.size == 0 { return from == to }
-  path[0].from == from
-    and path[path.size - 1].to == to
-    and (every edge in path { @has(edge) })
-    and every i in 1..path.size { path[i - 1].to == path[i].from }
+// Whether the edges form a loop that begins with `first`, and the graph has all the others.
+pub spec fn Dag.is_loop_with(self, first: Edge, edges: [Edge]) -> Bool {
+  edges.size > 0
+    and edges[0] == first
+    and edges[edges.size - 1].to == first.from
+    and every i in 1..edges.size { @has(edges[i]) and edges[i - 1].to == edges[i].from }
 }
 
 pub spec fn Dag.could_come_next(self, listed: [Size], node: Int) -> Bool {

@@ -27,9 +27,9 @@ fn check_random_edges(edit dag: Dag, edit rng: random.Rng) {
     should_add = rng.below(4) > 0
     answer = if should_add { dag.add(edge) } else { dag.make_way(edge) }
     expect (answer is not none) == closes_loop
-    if answer is some(path) {
-      expect kept.filter(each => path.has(each)).size == path.size
-      expect [edge.to] + path.map(step => step.to) == path.map(step => step.from) + [edge.from]
+    if answer is some(edges) {
+      expect edges[0] == edge and kept.count(each => edges.has(each)) == edges.size - 1
+      expect edges.map(step => step.to) == edges[1..].map(step => step.from) + [edge.from]
     } else if should_add {
       kept.push(edge)
     }
@@ -38,14 +38,16 @@ fn check_random_edges(edit dag: Dag, edit rng: random.Rng) {
   }
 }
 
-test "an edge that would close a loop is refused, with the rest of that loop" {
+test "an edge that would close a loop is refused, and the loop is returned" {
   var dag = Dag.new(3)
   first = Edge { id: 0, from: 2, to: 1 }
   second = Edge { id: 1, from: 1, to: 0 }
   expect dag.add(second) is none
   expect dag.add(first) is none
-  expect dag.add(Edge { id: 2, from: 0, to: 2 }) == [first, second]
-  expect dag.add(Edge { id: 3, from: 1, to: 1 }) is some([])
+  back = Edge { id: 2, from: 0, to: 2 }
+  expect dag.add(back) == [back, first, second]
+  own = Edge { id: 3, from: 1, to: 1 }
+  expect dag.add(own) == [own]
   expect dag.add(Edge { id: 4, from: 2, to: 0 }) is none
 }
 

@@ -154,8 +154,8 @@ fn Nesting.hold_by_rank(edit self, ranks: [Rank?]) -> Set<Place> fails LayoutPro
   for rank in 0..last_rank + 1 {
     for id, edge in @edges {
       if ranks[id] != rank { continue }
-      path = @dag.add(edge) else continue
-      if rank == demanded_rank { fail :inline_loop(loop_fields(@links, [edge] + path)) }
+      edges = @dag.add(edge) else continue
+      if rank == demanded_rank { fail :inline_loop(loop_fields(@links, edges)) }
       closers.add(@links[id].place)
     }
   }

@@ -68,6 +68,26 @@ proof fn passes_each_once(dag: Dag, search: Search) {
   pigeonhole_in_range(search.reached_by.keys(), node => node, 0, dag.size())
 }
 
+// The levels rise all the way around a loop, so its first edge can't, and no node comes twice.
+pub proof fn loop_is_simple(dag: Dag, first: Edge, edges: [Edge]) {
+  require dag.is_loop_with(first, edges)
+  claim not dag.rises(first)
+  claim edges.all_distinct(edge => edge.from)
+
+  prove every j in 1..edges.size {
+    every i in 1..j + 1 { dag.level(edges[i].from) < dag.level(edges[j].to) }
+  } by {
+    levels_rise(dag, first, edges, j)
+  }
+}
+
+proof fn levels_rise(dag: Dag, first: Edge, edges: [Edge], end: Int) {
+  require dag.is_loop_with(first, edges), 1 <= end < edges.size
+  claim every i in 1..end + 1 { dag.level(edges[i].from) < dag.level(edges[end].to) }
+
+  if end > 1 { levels_rise(dag, first, edges, end - 1) }
+}
+
 spec fn Pending.is_sound(self, dag: Dag, listed: Set<Size>) -> Bool {
   @node < dag.size()
     and @checked <= dag.outgoing[@node].size
