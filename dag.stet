@@ -117,7 +117,7 @@ pub fn Dag.make_way(edit self, edge: Edge) -> List<Edge>? {
 // Lists every node after all that its edges lead to. Of those that could come next, the lowest
 // number does.
 pub fn Dag.ends_first(self) -> Set<Size> {
-  claim every node in 0..@size() { result.has(node) }
+  claim every node: Size { result.has(node) == (node < @size()) }
   claim @is_listed_in_turn(result.keys())
 
   var listed = Set<Size>(), ready = Heap<Pending>()

@@ -14,6 +14,7 @@ part proofs/counts
 part proofs/finite
 part proofs/unbounded
 part proofs/pointers
+part proofs/layout
 
 // Definitions that have been checked: no name is repeated, and every name that's used is defined.
 pub type Schema { pub readonly shapes: Map<Text, Shape> }

@@ -62,6 +62,82 @@ pub fn Schema.layout(
   published_pointers: [Place] = [],
   published_inline: [Place] = [],
 ) -> Layout fails LayoutProblem {
+  // Every field is one or the other, as any demand says, and no type directly contains itself.
+  claim if succeeds {
+    every place: Place {
+      is_field(@shapes, place) == (result.pointers.has(place) or result.inline.has(place))
+        and not (result.pointers.has(place) and result.inline.has(place))
+    }
+  }
+
+  claim if succeeds {
+    every place in demanded_pointers { result.pointers.has(place) }
+  }
+
+  claim if succeeds {
+    every place in demanded_inline { result.inline.has(place) }
+  }
+
+  claim if succeeds { not has_loop(@shapes, SpecSet.of(result.pointers)) }
+
+  // A published pointer stays, and any pointer that nobody asked for has a reason.
+  claim if succeeds {
+    every place in published_pointers { demanded_inline.has(place) or not result.inline.has(place) }
+  }
+
+  spec ranking = Ranking {
+    demanded: Set.of(demanded_inline),
+    published: Set.of(published_inline),
+    usual_pointers: @pointers(),
+  }
+
+  claim if succeeds {
+    every place in result.pointers {
+      demanded_pointers.has(place)
+        or published_pointers.has(place)
+        or closes_loop(@shapes, SpecSet.of(result.pointers), ranking, place)
+    }
+  }
+
+  claim if succeeds {
+    every place: Place {
+      result.spare.has(place)
+        == (result.pointers.has(place)
+          and not has_loop(@shapes, SpecSet.of(result.pointers).without(place)))
+    }
+  }
+
+  claim if succeeds {
+    every place in result.spare {
+      demanded_pointers.has(place) or published_pointers.has(place)
+    }
+  }
+
+  claim if succeeds {
+    every place: Place {
+      result.changed.has(place)
+        == ((published_inline.has(place) and result.pointers.has(place))
+          or (published_pointers.has(place) and result.inline.has(place)))
+    }
+  }
+
+  // It fails just when there's a problem, and the problem is real.
+  claim if succeeds {
+    every place in published_inline { not published_pointers.has(place) }
+  }
+
+  claim if fails problem {
+    match problem {
+      :unknown_field(place) => (demanded_pointers.has(place) or demanded_inline.has(place))
+        and not is_field(@shapes, place)
+      :demanded_both_ways(place) => demanded_pointers.has(place) and demanded_inline.has(place)
+      :published_both_ways(place) => published_pointers.has(place) and published_inline.has(place)
+      :inline_loop(fields) => is_field_loop(@shapes, fields)
+        and fields.all_distinct(place => place)
+        and every place in fields { demanded_inline.has(place) }
+    }
+  }
+
   places = all_places(@shapes)
   wishes = Wishes {
     demanded_pointers: Set.of(demanded_pointers),
@@ -70,35 +146,95 @@ pub fn Schema.layout(
     published_inline: Set.of(published_inline),
   }
 
-  wishes.check(Set.of(places))
+  wishes.check(places)
 
   var nesting = Nesting.new(@shapes)
-  usual = @pointers()
-  closers = nesting.hold_by_rank(nesting.links.map(link => wishes.rank(link.place, usual)))
-  kept = Set.of(places.filter(place => wishes.keeps_pointer(place)))
-  pointers = Set.of(places.filter(place => kept.has(place) or closers.has(place)))
-  needed = nesting.needed_among(kept)  // The others are already known to close loops.
+  choice = nesting.choose(@shapes, places, wishes, @pointers())
+  needed = nesting.needed_among(@shapes, choice.pointers, choice.closers)
+  Layout.of(places, wishes, choice.pointers, needed, nesting.order(@shapes))
+}
+
+fn Layout.of(
+  places: [Place],
+  wishes: Wishes,
+  pointers: Set<Place>,
+  needed: Set<Place>,
+  take order: List<Text>,
+) -> Layout {
+  claim result.pointers == pointers.keys() and result.order == old order
+  claim every place: Place {
+    result.inline.has(place) == (places.has(place) and not pointers.has(place))
+      and result.spare.has(place)
+        == (places.has(place) and pointers.has(place) and not needed.has(place))
+      and result.changed.has(place)
+        == (places.has(place) and wishes.is_change(place, pointers.has(place)))
+  }
+
   Layout {
     pointers: pointers.keys(),
     inline: places.filter(place => not pointers.has(place)),
-    spare: places.filter(place => kept.has(place) and not needed.has(place)),
+    spare: places.filter(place => pointers.has(place) and not needed.has(place)),
     changed: places.filter(place => wishes.is_change(place, pointers.has(place))),
-    order: nesting.dag.ends_first().map(node => @shapes.key_at(node)),
+    order,
   }
 }
 
 fn all_places(shapes: Map<Text, Shape>) -> List<Place> {
+  claim every place: Place { result.has(place) == is_field(shapes, place) }
+
   var places = List<Place>()
   for owner, shape in shapes {
-    for case in 0..shape.case_count() {
-      for field in 0..shape.fields(case).size { places.push(shape.place(owner, case, field)) }
+    invariant every place: Place {
+      places.has(place) == (is_field(shapes, place) and not _rest.has(place.owner))
     }
+
+    places.append(shape_places(owner, shape))
   }
 
   places
 }
 
-fn Wishes.check(self, known: Set<Place>) fails LayoutProblem {
+fn shape_places(owner: Text, shape: Shape) -> List<Place> {
+  claim every place: Place {
+    result.has(place) == (place.owner == owner and has_field(shape, place))
+  }
+
+  match shape {
+    :primitive(_, _) => []
+    :record(fields) => field_places(owner, none, fields)
+    :variant(cases) => cases.flat_map(case => field_places(owner, case.name, case.fields))
+  }
+}
+
+fn field_places(owner: Text, case: Text?, fields: [Field]) -> List<Place> {
+  claim every place: Place {
+    result.has(place)
+      == (place.owner == owner
+        and place.case == case
+        and any field in fields { field.name == place.field })
+  }
+
+  fields.map(field => Place { owner, case, field: field.name })
+}
+
+fn Wishes.check(self, places: [Place]) fails LayoutProblem {
+  claim if succeeds {
+    (every place in @demanded_pointers { places.has(place) and not @demanded_inline.has(place) })
+      and (every place in @demanded_inline { places.has(place) })
+      and every place in @published_inline { not @published_pointers.has(place) }
+  }
+
+  claim if fails problem {
+    match problem {
+      :unknown_field(place) =>
+        (@demanded_pointers.has(place) or @demanded_inline.has(place)) and not places.has(place)
+      :demanded_both_ways(place) => @demanded_pointers.has(place) and @demanded_inline.has(place)
+      :published_both_ways(place) => @published_pointers.has(place) and @published_inline.has(place)
+      :inline_loop(_) => false
+    }
+  }
+
+  known = Set.of(places)
   for place in @demanded_pointers {
     if not known.has(place) { fail :unknown_field(place) }
   }
@@ -136,7 +272,12 @@ fn Wishes.is_change(self, place: Place, has_pointer: Bool) -> Bool {
 type Nesting { links: List<Link>, edges: List<Edge>, dag: Dag }
 
 fn Nesting.new(shapes: Map<Text, Shape>) -> Nesting {
+  proved require every _, shape in shapes { has_distinct_names(shape) and uses_only(shape, shapes) }
+  claim result.is_of(shapes) and every edge: Edge { not result.dag.has(edge) }
+
   links = all_links(shapes)
+  proof links_are_defined(shapes)
+  proof targets_are_unique(shapes)
   edges = List.filled_by(links.size, id => {
     Edge { id, from: node_of(shapes, links[id].place.owner), to: node_of(shapes, links[id].target) }
   })
@@ -145,36 +286,172 @@ fn Nesting.new(shapes: Map<Text, Shape>) -> Nesting {
 }
 
 fn node_of(shapes: Map<Text, Shape>, name: Text) -> Size {
+  proved require shapes.has(name)
+  claim result == node_at(shapes, name) and result < shapes.size
+
   shapes.position(name) else panic("a schema defines every name that it uses")
 }
 
+// The closers are the pointers that nobody asked for, whose fields would have closed loops.
+type Choice { pointers: Set<Place>, closers: Set<Place> }
+
+fn Nesting.choose(
+  edit self,
+  shapes: Map<Text, Shape>,
+  places: [Place],
+  wishes: Wishes,
+  usual_pointers: Set<Place>,
+) -> Choice fails LayoutProblem {
+  spec ranking = Ranking {
+    demanded: wishes.demanded_inline,
+    published: wishes.published_inline,
+    usual_pointers,
+  }
+
+  proved require @is_of(shapes), every edge: Edge { not @dag.has(edge) }
+  proved require every place: Place { places.has(place) == is_field(shapes, place) }
+  claim @is_of(shapes)
+  claim if succeeds {
+    result.is_sound(shapes, wishes, ranking) and @follows(SpecSet.of(result.pointers.keys()))
+  }
+
+  claim if fails problem {
+    problem is :inline_loop(fields)
+      and is_field_loop(shapes, fields)
+      and fields.all_distinct(place => place)
+      and every place in fields { wishes.demanded_inline.has(place) }
+  }
+
+  ranks = @links.map(link => wishes.rank(link.place, usual_pointers))
+  prove are_ranked(@links, ranks, wishes, ranking)
+  closers = @hold_by_rank(shapes, ranks)
+  pointers = Set.of(places.filter(place => wishes.keeps_pointer(place) or closers.has(place)))
+  choice = Choice { pointers, closers }
+  prove choice.is_complete(shapes, wishes)
+  proof choice_is_sound(shapes, self, wishes, ranking, ranks, choice)
+  choice
+}
+
 // Adds each link that has a rank to the graph, and returns those that would have closed a loop.
-fn Nesting.hold_by_rank(edit self, ranks: [Rank?]) -> Set<Place> fails LayoutProblem {
+fn Nesting.hold_by_rank(edit self, shapes: Map<Text, Shape>, ranks: [Rank?]) -> Set<Place>
+    fails LayoutProblem {
+  proved require @is_of(shapes), ranks.size == @links.size
+  proved require every edge: Edge { not @dag.has(edge) }
+  claim @is_of(shapes) and @links == old @links
+  claim if succeeds { @blocks(ranks, result) }
+  claim if succeeds { @holds_the_rest(ranks, result) }
+
+  claim if fails problem {
+    problem is :inline_loop(fields)
+      and is_field_loop(shapes, fields)
+      and fields.all_distinct(place => place)
+      and every place in fields {
+        any id, link in @links { link.place == place and is_within(ranks, id, demanded_rank) }
+      }
+  }
+
   var closers = Set<Place>()
   for rank in 0..last_rank + 1 {
-    for id, edge in @edges {
-      if ranks[id] != rank { continue }
-      edges = @dag.add(edge) else continue
-      if rank == demanded_rank { fail :inline_loop(loop_fields(@links, edges)) }
-      closers.add(@links[id].place)
+    invariant @is_of(shapes) and @blocks(ranks, closers)
+    invariant every edge: Edge {
+      if @dag.has(edge) { is_within(ranks, edge.id, rank - 1) }
+    }
+
+    invariant every id, link in @links {
+      if is_within(ranks, id, rank - 1) { @dag.has(@edges[id]) or closers.has(link.place) }
+    }
+
+    for next, edge in @edges {
+      invariant @is_of(shapes) and @blocks(ranks, closers)
+      invariant every held: Edge {
+        if @dag.has(held) { is_within(ranks, held.id, rank) }
+      }
+
+      invariant every id, link in @links {
+        if is_within(ranks, id, if id < next { rank } else { rank - 1 }) {
+          @dag.has(@edges[id]) or closers.has(link.place)
+        }
+      }
+
+      if ranks[next] != rank { continue }
+      spec before = @dag
+      answer = @dag.add(edge)
+      proof stays_blocked(before, @dag, ranks)
+      edges = answer else continue
+      prove every step in edges { is_within(ranks, step.id, rank) }
+      if rank == demanded_rank { fail :inline_loop(@loop_fields(shapes, edges)) }
+      prove is_blocked(@dag, ranks, edge, rank)
+      closers.add(@links[next].place)
     }
   }
 
   closers
 }
 
-// Returns the pointers whose links would each close a loop, if they were added to the graph.
-fn Nesting.needed_among(edit self, pointers: Set<Place>) -> Set<Place> {
-  var needed = Set<Place>()
+// Returns the pointers that can't be taken away, given some that are already known to be.
+fn Nesting.needed_among(
+  edit self,
+  shapes: Map<Text, Shape>,
+  pointers: Set<Place>,
+  take known: Set<Place>,
+) -> Set<Place> {
+  spec chosen = SpecSet.of(pointers.keys())
+  proved require @is_of(shapes), @follows(chosen)
+  proved require every place in known { has_loop(shapes, chosen.without(place)) }
+  claim @is_of(shapes) and @follows(chosen)
+  claim every place in old known { result.has(place) }
+  claim every place in pointers { result.has(place) == has_loop(shapes, chosen.without(place)) }
+
   for id, link in @links {
-    if pointers.has(link.place) and @dag.make_way(@edges[id]) is not none { needed.add(link.place) }
+    invariant @is_of(shapes) and @follows(chosen)
+    invariant every place in old known { known.has(place) }
+    invariant every place in known { has_loop(shapes, chosen.without(place)) }
+    invariant every done in @links[..id] {
+      if pointers.has(done.place) and not known.has(done.place) {
+        not has_loop(shapes, chosen.without(done.place))
+      }
+    }
+
+    if not pointers.has(link.place) or known.has(link.place) { continue }
+    if @dag.make_way(@edges[id]) is some(edges) {
+      proof edges_need_pointer(shapes, self, chosen, @edges[id], edges)
+      known.add(link.place)
+    } else {
+      proof rising_has_no_loop(shapes, self, chosen.without(link.place))
+    }
   }
 
-  needed
+  // The other pointers are on lists, so they break no loop.
+  prove every place in pointers {
+    if every link in @links { link.place != place } { not has_loop(shapes, chosen.without(place)) }
+  } by {
+    rising_has_no_loop(shapes, self, chosen.without(place))
+  }
+
+  known
 }
 
 // Names the fields of a loop, beginning with the one that was defined first.
-fn loop_fields(links: [Link], edges: [Edge]) -> List<Place> {
+fn Nesting.loop_fields(self, shapes: Map<Text, Shape>, edges: [Edge]) -> List<Place> {
+  proved require @is_of(shapes),
+    edges.size > 0,
+    @knows(edges[0]),
+    @dag.is_loop_with(edges[0], edges)
+  claim is_field_loop(shapes, result) and result.all_distinct(place => place)
+  claim every place in result {
+    any edge in edges { @knows(edge) and @links[edge.id].place == place }
+  }
+
+  prove every edge in edges { @knows(edge) }
+  fields = edges.map(edge => @links[edge.id].place)
+  proof edges_give_fields(shapes, self, edges[0], edges, fields)
   first = edges.find_min_by(edge => edge.id) else panic("a loop has an edge")
-  (edges[first..] + edges[..first]).map(edge => links[edge.id].place)
+  proof loop_can_turn(shapes, fields, first)
+  fields[first..] + fields[..first]
+}
+
+fn Nesting.order(self, shapes: Map<Text, Shape>) -> List<Text> {
+  proved require @is_of(shapes)
+
+  @dag.ends_first().map(node => shapes.key_at(node))
 }

@@ -271,3 +271,48 @@ pub spec fn is_loop(shapes: Map<Text, Shape>, pointers: SpecSet<Place>, names: [
 pub spec fn has_loop(shapes: Map<Text, Shape>, pointers: SpecSet<Place>) -> Bool {
   any names: List<Text> { is_loop(shapes, pointers, names) }
 }
+
+// Whether the schema has a field at `place`, of any type.
+pub spec fn is_field(shapes: Map<Text, Shape>, place: Place) -> Bool {
+  shapes.get(place.owner) is some(shape) and has_field(shape, place)
+}
+
+pub spec fn has_field(shape: Shape, place: Place) -> Bool {
+  match shape {
+    :primitive(_, _) => false
+    :record(fields) => place.case is none and any field in fields { field.name == place.field }
+    :variant(cases) => any case in cases {
+      place.case == case.name and any field in case.fields { field.name == place.field }
+    }
+  }
+}
+
+// Whether each field stores the owner of the next inline, and the last stores the first's.
+pub spec fn is_field_loop(shapes: Map<Text, Shape>, fields: [Place]) -> Bool {
+  fields.size > 0
+    and stores_inline(shapes, fields[fields.size - 1], fields[0].owner)
+    and every i in 1..fields.size { stores_inline(shapes, fields[i - 1], fields[i].owner) }
+}
+
+// The fields that are demanded inline, those published inline, and what `pointers()` returns.
+pub spec data Ranking { demanded: Set<Place>, published: Set<Place>, usual_pointers: Set<Place> }
+
+pub spec fn Ranking.of(self, place: Place) -> Int {
+  if @demanded.has(place) { return 0 }
+  if @published.has(place) { return 1 }
+  if not @usual_pointers.has(place) { 2 } else { 3 }
+}
+
+// Whether the field would close a loop with inline fields of its own rank or an earlier one.
+pub spec fn closes_loop(
+  shapes: Map<Text, Shape>,
+  pointers: SpecSet<Place>,
+  ranking: Ranking,
+  place: Place,
+) -> Bool {
+  any fields: List<Place> {
+    is_field_loop(shapes, fields) and fields[0] == place and every i in 1..fields.size {
+      not pointers.has(fields[i]) and ranking.of(fields[i]) <= ranking.of(place)
+    }
+  }
+}

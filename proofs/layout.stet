@@ -1,0 +1,339 @@
+// Why a layout from layout.stet has no loop, and no pointer without a reason.
+
+part of inhabit
+
+spec fn node_at(shapes: Map<Text, Shape>, name: Text) -> Int { shapes.position(name) else -1 }
+
+// There's an edge for each field that could hold a type directly, and the graph has no others.
+spec fn Nesting.is_of(self, shapes: Map<Text, Shape>) -> Bool {
+  are_all_links(shapes, @links)
+    and @edges.size == @links.size
+    and @dag.size() == shapes.size
+    and (every id, edge in @edges {
+      edge.id == id
+        and @dag.fits(edge)
+        and edge.from == node_at(shapes, @links[id].place.owner)
+        and edge.to == node_at(shapes, @links[id].target)
+    })
+    and (every a in @links {
+      every b in @links { a.place != b.place or a.target == b.target }
+    })
+    and every edge: Edge {
+      if @dag.has(edge) { @knows(edge) }
+    }
+}
+
+spec fn Nesting.knows(self, edge: Edge) -> Bool {
+  edge.id < @edges.size and @edges[edge.id] == edge
+}
+
+// The graph has the edges of just the fields that have no pointer.
+spec fn Nesting.follows(self, pointers: SpecSet<Place>) -> Bool {
+  @edges.size == @links.size
+    and every id, link in @links { @dag.has(@edges[id]) == not pointers.has(link.place) }
+}
+
+spec fn is_within(ranks: [Rank?], id: Int, limit: Int) -> Bool {
+  0 <= id < ranks.size and ranks[id] is some(rank) and rank <= limit
+}
+
+// The edge would close a loop with edges of the graph that are of this rank or an earlier one.
+spec fn is_blocked(graph: Dag, ranks: [Rank?], edge: Edge, rank: Int) -> Bool {
+  any edges: List<Edge> {
+    graph.is_loop_with(edge, edges) and every step in edges { is_within(ranks, step.id, rank) }
+  }
+}
+
+// Each of the places has a link that was refused, and wasn't demanded.
+spec fn Nesting.blocks(self, ranks: [Rank?], places: Set<Place>) -> Bool {
+  @edges.size == @links.size and ranks.size == @links.size and every place in places {
+    any id, link in @links {
+      link.place == place
+        and ranks[id] is some(rank)
+        and rank != demanded_rank
+        and is_blocked(@dag, ranks, @edges[id], rank)
+    }
+  }
+}
+
+proof fn stays_blocked(before: Dag, after: Dag, ranks: [Rank?]) {
+  require every edge: Edge {
+    if before.has(edge) { after.has(edge) }
+  }
+
+  claim every edge: Edge {
+    every rank: Int {
+      if is_blocked(before, ranks, edge, rank) { is_blocked(after, ranks, edge, rank) }
+    }
+  }
+
+  prove every edge: Edge {
+    every edges: List<Edge> {
+      if before.is_loop_with(edge, edges) { after.is_loop_with(edge, edges) }
+    }
+  }
+}
+
+spec fn places_along(links: [Link], edges: [Edge], fields: [Place]) -> Bool {
+  fields.size == edges.size
+    and every i, edge in edges { edge.id < links.size and fields[i] == links[edge.id].place }
+}
+
+proof fn edges_give_fields(
+  shapes: Map<Text, Shape>,
+  nesting: Nesting,
+  first: Edge,
+  edges: [Edge],
+  fields: [Place],
+) {
+  require nesting.is_of(shapes), nesting.knows(first), nesting.dag.is_loop_with(first, edges)
+  require places_along(nesting.links, edges, fields)
+  claim is_field_loop(shapes, fields) and fields.all_distinct(place => place)
+
+  dag.loop_is_simple(nesting.dag, first, edges)
+  prove every edge in edges { nesting.knows(edge) }
+  prove every i, edge in edges {
+    stores_inline(shapes, fields[i], nesting.links[edge.id].target)
+  }
+
+  prove every i in 1..edges.size { nesting.links[edges[i - 1].id].target == fields[i].owner }
+  prove nesting.links[edges[edges.size - 1].id].target == fields[0].owner
+}
+
+proof fn fields_give_loop(shapes: Map<Text, Shape>, pointers: SpecSet<Place>, fields: List<Place>) {
+  require fields.size <= Size.max_items(),
+    is_field_loop(shapes, fields),
+    every place in fields { not pointers.has(place) }
+  claim has_loop(shapes, pointers)
+
+  prove is_loop(shapes, pointers, fields.map(place => place.owner))
+}
+
+// If the edge of each field without a pointer rises, no chain of them can come back to its start.
+proof fn rising_has_no_loop(shapes: Map<Text, Shape>, nesting: Nesting, pointers: SpecSet<Place>) {
+  require nesting.is_of(shapes)
+  require every id, link in nesting.links {
+    pointers.has(link.place) or nesting.dag.rises(nesting.edges[id])
+  }
+
+  claim not has_loop(shapes, pointers)
+
+  prove every outer: Text {
+    every inner: Text {
+      if contains_directly(shapes, pointers, outer, inner) {
+        is_above(shapes, nesting.dag, inner, outer)
+      }
+    }
+  } by {
+    containment_is_an_edge(shapes, nesting, pointers, outer, inner)
+  }
+
+  prove every names: List<Text> { not is_loop(shapes, pointers, names) } by {
+    if is_loop(shapes, pointers, names) { names_rise(shapes, nesting.dag, names, names.size - 1) }
+  }
+}
+
+proof fn containment_is_an_edge(
+  shapes: Map<Text, Shape>,
+  nesting: Nesting,
+  pointers: SpecSet<Place>,
+  outer: Text,
+  inner: Text,
+) {
+  require are_all_links(shapes, nesting.links), contains_directly(shapes, pointers, outer, inner)
+  require fits_in_a_type(inner)
+  claim any link in nesting.links {
+    link.place.owner == outer and link.target == inner and not pointers.has(link.place)
+  }
+
+  prove every place: Place {
+    if stores_inline(shapes, place, inner) { nesting.links.has(Link { place, target: inner }) }
+  }
+}
+
+spec fn is_above(shapes: Map<Text, Shape>, graph: Dag, a: Text, b: Text) -> Bool {
+  graph.level(node_at(shapes, a)) > graph.level(node_at(shapes, b))
+}
+
+proof fn names_rise(shapes: Map<Text, Shape>, graph: Dag, names: [Text], end: Int) {
+  require 0 <= end < names.size
+  require every i in 1..names.size { is_above(shapes, graph, names[i], names[i - 1]) }
+  claim end == 0 or is_above(shapes, graph, names[end], names[0])
+
+  if end > 0 { names_rise(shapes, graph, names, end - 1) }
+}
+
+proof fn loop_can_turn(shapes: Map<Text, Shape>, fields: [Place], first: Int) {
+  require is_field_loop(shapes, fields),
+    fields.all_distinct(place => place),
+    0 <= first < fields.size
+
+  spec turned = fields[first..] + fields[..first]
+  claim is_field_loop(shapes, turned) and turned.all_distinct(place => place)
+}
+
+proof fn links_are_fields(shapes: Map<Text, Shape>, links: [Link]) {
+  require are_all_links(shapes, links)
+  claim every link in links { is_field(shapes, link.place) }
+}
+
+// An edge of the graph rises, and one that would close a loop can't.
+proof fn closers_are_out(
+  shapes: Map<Text, Shape>,
+  nesting: Nesting,
+  ranks: [Rank?],
+  closers: Set<Place>,
+) {
+  require nesting.is_of(shapes), nesting.blocks(ranks, closers)
+  claim every id, link in nesting.links {
+    if closers.has(link.place) { not nesting.dag.has(nesting.edges[id]) }
+  }
+
+  prove every edge: Edge {
+    every edges: List<Edge> {
+      if nesting.dag.is_loop_with(edge, edges) { not nesting.dag.rises(edge) }
+    }
+  } by {
+    if nesting.dag.is_loop_with(edge, edges) { dag.loop_is_simple(nesting.dag, edge, edges) }
+  }
+}
+
+spec fn Nesting.holds_the_rest(self, ranks: [Rank?], closers: Set<Place>) -> Bool {
+  @edges.size == @links.size and ranks.size == @links.size and every id, link in @links {
+    if @dag.has(@edges[id]) {
+      ranks[id] is not none
+    } else {
+      ranks[id] is none or closers.has(link.place)
+    }
+  }
+}
+
+spec fn are_ranked(links: [Link], ranks: [Rank?], wishes: Wishes, ranking: Ranking) -> Bool {
+  ranks.size == links.size and every id, link in links {
+    if ranks[id] is some(rank) {
+      rank == ranking.of(link.place) and not wishes.keeps_pointer(link.place)
+    } else {
+      wishes.keeps_pointer(link.place)
+    }
+  }
+}
+
+spec fn Choice.is_complete(self, shapes: Map<Text, Shape>, wishes: Wishes) -> Bool {
+  every place: Place {
+    @pointers.has(place)
+      == (is_field(shapes, place) and (wishes.keeps_pointer(place) or @closers.has(place)))
+  }
+}
+
+spec fn Choice.is_sound(self, shapes: Map<Text, Shape>, wishes: Wishes, ranking: Ranking) -> Bool {
+  chosen = SpecSet.of(@pointers.keys())
+  @is_complete(shapes, wishes) and not has_loop(shapes, chosen) and every place in @closers {
+    not ranking.demanded.has(place)
+      and closes_loop(shapes, chosen, ranking, place)
+      and has_loop(shapes, chosen.without(place))
+  }
+}
+
+proof fn choice_is_sound(
+  shapes: Map<Text, Shape>,
+  nesting: Nesting,
+  wishes: Wishes,
+  ranking: Ranking,
+  ranks: [Rank?],
+  choice: Choice,
+) {
+  spec chosen = SpecSet.of(choice.pointers.keys())
+
+  require nesting.is_of(shapes), are_ranked(nesting.links, ranks, wishes, ranking)
+  require nesting.blocks(ranks, choice.closers), nesting.holds_the_rest(ranks, choice.closers)
+  require choice.is_complete(shapes, wishes)
+
+  claim choice.is_sound(shapes, wishes, ranking) and nesting.follows(chosen)
+
+  links_are_fields(shapes, nesting.links)
+  closers_are_out(shapes, nesting, ranks, choice.closers)
+  prove nesting.follows(chosen)
+  rising_has_no_loop(shapes, nesting, chosen)
+  prove every place in choice.closers { not ranking.demanded.has(place) }
+  prove every place in choice.closers {
+    closes_loop(shapes, chosen, ranking, place) and has_loop(shapes, chosen.without(place))
+  } by {
+    closer_has_loop(shapes, nesting, wishes, ranks, choice.closers, ranking, chosen, place)
+    loop_needs_pointer(shapes, ranking, chosen, place)
+  }
+}
+
+proof fn closer_has_loop(
+  shapes: Map<Text, Shape>,
+  nesting: Nesting,
+  wishes: Wishes,
+  ranks: [Rank?],
+  closers: Set<Place>,
+  ranking: Ranking,
+  pointers: SpecSet<Place>,
+  place: Place,
+) {
+  require nesting.is_of(shapes),
+    nesting.follows(pointers),
+    are_ranked(nesting.links, ranks, wishes, ranking)
+  require nesting.blocks(ranks, closers), closers.has(place)
+  claim closes_loop(shapes, pointers, ranking, place)
+
+  prove every id, link in nesting.links {
+    every edges: List<Edge> {
+      if link.place == place
+          and nesting.dag.is_loop_with(nesting.edges[id], edges)
+          and every step in edges { is_within(ranks, step.id, ranking.of(place)) } {
+        closes_loop(shapes, pointers, ranking, place)
+      }
+    }
+  } by {
+    if link.place == place
+        and nesting.dag.is_loop_with(nesting.edges[id], edges)
+        and every step in edges { is_within(ranks, step.id, ranking.of(place)) } {
+      fields = edges.map(edge => nesting.links[edge.id].place)
+      edges_give_fields(shapes, nesting, nesting.edges[id], edges, fields)
+      prove every i in 1..fields.size {
+        not pointers.has(fields[i]) and ranking.of(fields[i]) <= ranking.of(place)
+      }
+    }
+  }
+}
+
+proof fn loop_needs_pointer(
+  shapes: Map<Text, Shape>,
+  ranking: Ranking,
+  pointers: SpecSet<Place>,
+  place: Place,
+) {
+  require closes_loop(shapes, pointers, ranking, place)
+  claim has_loop(shapes, pointers.without(place))
+
+  prove every fields: List<Place> {
+    if is_field_loop(shapes, fields)
+        and fields[0] == place
+        and every i in 1..fields.size { not pointers.has(fields[i]) } {
+      has_loop(shapes, pointers.without(place))
+    }
+  } by {
+    fields_give_loop(shapes, pointers.without(place), fields)
+  }
+}
+
+proof fn edges_need_pointer(
+  shapes: Map<Text, Shape>,
+  nesting: Nesting,
+  pointers: SpecSet<Place>,
+  first: Edge,
+  edges: [Edge],
+) {
+  require nesting.is_of(shapes), nesting.follows(pointers), nesting.knows(first)
+  require nesting.dag.is_loop_with(first, edges), edges.size <= Size.max_items()
+  claim has_loop(shapes, pointers.without(nesting.links[first.id].place))
+
+  prove every edge in edges { nesting.knows(edge) }
+
+  fields = edges.map(edge => nesting.links[edge.id].place)
+  edges_give_fields(shapes, nesting, first, edges, fields)
+  fields_give_loop(shapes, pointers.without(nesting.links[first.id].place), fields)
+}
