@@ -121,6 +121,10 @@ pub fn Schema.layout(
     }
   }
 
+  claim if succeeds {
+    is_writing_order(@shapes, SpecSet.of(result.pointers), result.order)
+  }
+
   // It fails just when there's a problem, and the problem is real.
   claim if succeeds {
     every place in published_inline { not published_pointers.has(place) }
@@ -151,7 +155,7 @@ pub fn Schema.layout(
   var nesting = Nesting.new(@shapes)
   choice = nesting.choose(@shapes, places, wishes, @pointers())
   needed = nesting.needed_among(@shapes, choice.pointers, choice.closers)
-  Layout.of(places, wishes, choice.pointers, needed, nesting.order(@shapes))
+  Layout.of(places, wishes, choice.pointers, needed, nesting.order(@shapes, choice.pointers))
 }
 
 fn Layout.of(
@@ -450,8 +454,13 @@ fn Nesting.loop_fields(self, shapes: Map<Text, Shape>, edges: [Edge]) -> List<Pl
   fields[first..] + fields[..first]
 }
 
-fn Nesting.order(self, shapes: Map<Text, Shape>) -> List<Text> {
-  proved require @is_of(shapes)
+fn Nesting.order(self, shapes: Map<Text, Shape>, pointers: Set<Place>) -> List<Text> {
+  spec chosen = SpecSet.of(pointers.keys())
+  proved require @is_of(shapes), @follows(chosen)
+  claim is_writing_order(shapes, chosen, result)
 
-  @dag.ends_first().map(node => shapes.key_at(node))
+  nodes = @dag.ends_first().keys()
+  names: List<Text> = nodes.map(node => shapes.key_at(node))
+  proof orders_agree(shapes, self, chosen, nodes, names)
+  names
 }

@@ -316,3 +316,38 @@ pub spec fn closes_loop(
     }
   }
 }
+
+// Whether the type hasn't been written yet, but all that it directly contains has.
+pub spec fn could_come_next(
+  shapes: Map<Text, Shape>,
+  pointers: SpecSet<Place>,
+  written: [Text],
+  name: Text,
+) -> Bool {
+  not written.has(name) and every inner: Text {
+    if contains_directly(shapes, pointers, name, inner) { written.has(inner) }
+  }
+}
+
+// Whether the type could come next, and none that's defined before it could.
+pub spec fn comes_next(
+  shapes: Map<Text, Shape>,
+  pointers: SpecSet<Place>,
+  written: [Text],
+  name: Text,
+) -> Bool {
+  shapes.position(name) is some(at)
+    and could_come_next(shapes, pointers, written, name)
+    and every earlier in 0..at {
+      not could_come_next(shapes, pointers, written, shapes.key_at(earlier))
+    }
+}
+
+pub spec fn is_writing_order(
+  shapes: Map<Text, Shape>,
+  pointers: SpecSet<Place>,
+  order: [Text],
+) -> Bool {
+  (every name, _ in shapes { order.has(name) })
+    and every at, name in order { comes_next(shapes, pointers, order[..at], name) }
+}
