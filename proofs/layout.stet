@@ -100,7 +100,11 @@ proof fn edges_give_fields(
   prove nesting.links[edges[edges.size - 1].id].target == fields[0].owner
 }
 
-proof fn fields_give_loop(shapes: Map<Text, Shape>, pointers: SpecSet<Place>, fields: List<Place>) {
+internal proof fn fields_give_loop(
+  shapes: Map<Text, Shape>,
+  pointers: SpecSet<Place>,
+  fields: List<Place>,
+) {
   require fields.size <= Size.max_items(),
     is_field_loop(shapes, fields),
     every place in fields { not pointers.has(place) }

@@ -1,0 +1,223 @@
+// What a generator can rely on across several calls. These functions are only here to be proved.
+
+import ./inhabit {
+  Layout, LayoutProblem, Place, Ranking, Schema, Shape, closes_loop, fields_give_loop, has_loop,
+  is_field, is_field_loop, is_loop, stores_inline,
+}
+
+// If a layout is published, the demands are kept and the schema only grows, the next layout isn't
+// refused, and no published field changes.
+pub fn published_fields_stay(
+  before: Schema,
+  after: Schema,
+  demanded_pointers: [Place],
+  demanded_inline: [Place],
+  older_pointers: [Place],
+  older_inline: [Place],
+) -> Bool fails LayoutProblem {
+  claim if keeps_fields(before.shapes, after.shapes) { succeeds and result }
+
+  first = before.layout(demanded_pointers, demanded_inline, older_pointers, older_inline) catch _ {
+    return true  // Nothing was published.
+  }
+
+  prove every place in first.inline {
+    is_field(before.shapes, place) and not first.pointers.has(place)
+  }
+
+  prove if keeps_fields(before.shapes, after.shapes) { fits(after.shapes, first) } by {
+    old_fields_have_no_loop(before.shapes, after.shapes, first)
+  }
+
+  is_kept(after, demanded_pointers, demanded_inline, first)
+}
+
+// Lays a schema out with `first` as what was published, and says whether its fields all stayed.
+fn is_kept(
+  schema: Schema,
+  demanded_pointers: [Place],
+  demanded_inline: [Place],
+  first: Layout,
+) -> Bool fails LayoutProblem {
+  proved require every place in demanded_pointers { first.pointers.has(place) }
+  proved require every place in demanded_inline { first.inline.has(place) }
+  claim if fits(schema.shapes, first) { succeeds and result }
+
+  next = schema.layout(demanded_pointers, demanded_inline, first.pointers, first.inline)
+  spec ranking = Ranking {
+    demanded: Set.of(demanded_inline),
+    published: Set.of(first.inline),
+    usual_pointers: schema.pointers(),
+  }
+
+  prove if fits(schema.shapes, first) {
+    every place in first.inline { not next.pointers.has(place) }
+  } by {
+    early_ranks_close_no_loop(schema.shapes, SpecSet.of(next.pointers), ranking, first.inline)
+  }
+
+  next.changed.first() is none
+    and first.pointers.all(place => next.pointers.has(place))
+    and first.inline.all(place => next.inline.has(place))
+}
+
+// With four empty lists, a layout has the pointers of `pointers()`.
+pub fn plain_layout_has_usual_pointers(schema: Schema, place: Place) -> Bool fails LayoutProblem {
+  claim succeeds and result
+
+  layout = schema.layout()
+  usual = schema.pointers()
+  spec ranking = Ranking {
+    demanded: Set.of<Place>([]),
+    published: Set.of<Place>([]),
+    usual_pointers: usual,
+  }
+
+  proof usual_pointers_suffice(schema.shapes, ranking, SpecSet.of(layout.pointers))
+  layout.pointers.has(place) == usual.has(place)
+}
+
+// If demands are refused for a loop, any pointers that would meet them leave a loop.
+pub fn refused_loop_is_unavoidable(
+  schema: Schema,
+  demanded_pointers: [Place],
+  demanded_inline: [Place],
+  published_pointers: [Place],
+  published_inline: [Place],
+  pointers: [Place],
+) fails LayoutProblem {
+  claim if fails :inline_loop(_) and every place in demanded_inline { not pointers.has(place) } {
+    has_loop(schema.shapes, SpecSet.of(pointers))
+  }
+
+  _ = schema.layout(
+    demanded_pointers, demanded_inline, published_pointers, published_inline,
+  ) catch problem {
+    if problem is :inline_loop(fields) {
+      prove if every place in fields { not pointers.has(place) } {
+        has_loop(schema.shapes, SpecSet.of(pointers))
+      } by {
+        fields_give_loop(schema.shapes, SpecSet.of(pointers), fields)
+      }
+    }
+
+    fail problem
+  }
+}
+
+// Whether each field is still there, and stores the same type inline, if any. That's so if types,
+// cases and fields were only added or reordered.
+spec fn keeps_fields(before: Map<Text, Shape>, after: Map<Text, Shape>) -> Bool {
+  every place: Place {
+    if is_field(before, place) {
+      is_field(after, place) and every name: Text {
+        stores_inline(after, place, name) == stores_inline(before, place, name)
+      }
+    }
+  }
+}
+
+// The layout's fields all exist, and its inline ones form no loop.
+spec fn fits(shapes: Map<Text, Shape>, layout: Layout) -> Bool {
+  (every place in layout.pointers { is_field(shapes, place) })
+    and (every place in layout.inline {
+      is_field(shapes, place) and not layout.pointers.has(place)
+    })
+    and has_no_loop_among(shapes, layout.inline)
+}
+
+proof fn early_ranks_close_no_loop(
+  shapes: Map<Text, Shape>,
+  pointers: SpecSet<Place>,
+  ranking: Ranking,
+  inline: [Place],
+) {
+  require has_no_loop_among(shapes, inline),
+    every place: Place { inline.has(place) == (ranking.of(place) <= 1) }
+  claim every place in inline { not closes_loop(shapes, pointers, ranking, place) }
+}
+
+spec fn has_no_loop_among(shapes: Map<Text, Shape>, places: [Place]) -> Bool {
+  every fields: List<Place> {
+    if is_field_loop(shapes, fields) {
+      any place in fields { not places.has(place) }
+    }
+  }
+}
+
+// A loop of fields that were published inline would have been a loop in the old schema.
+proof fn old_fields_have_no_loop(before: Map<Text, Shape>, after: Map<Text, Shape>, first: Layout) {
+  require keeps_fields(before, after), not has_loop(before, SpecSet.of(first.pointers))
+  require every place in first.inline { is_field(before, place) and not first.pointers.has(place) }
+  claim has_no_loop_among(after, first.inline)
+
+  prove every fields: List<Place> {
+    if is_field_loop(after, fields) {
+      any place in fields { not first.inline.has(place) }
+    }
+  } by {
+    if every place in fields { first.inline.has(place) } {
+      prove is_field_loop(before, fields)
+      fields_give_loop(before, SpecSet.of(first.pointers), fields)
+    }
+  }
+}
+
+proof fn usual_pointers_suffice(
+  shapes: Map<Text, Shape>,
+  ranking: Ranking,
+  pointers: SpecSet<Place>,
+) {
+  spec usual = SpecSet.of(ranking.usual_pointers.keys())
+
+  require every place: Place {
+    not ranking.demanded.has(place) and not ranking.published.has(place)
+  }
+
+  require not has_loop(shapes, usual),
+    every place in ranking.usual_pointers { has_loop(shapes, usual.without(place)) }
+  require not has_loop(shapes, pointers),
+    every place: Place {
+      if pointers.has(place) { closes_loop(shapes, pointers, ranking, place) }
+    }
+
+  claim every place: Place { pointers.has(place) == usual.has(place) }
+
+  // The usual inline fields rank first, and have no loop among them, so they're all inline.
+  prove every fields: List<Place> {
+    if is_field_loop(shapes, fields) {
+      any place in fields { usual.has(place) }
+    }
+  } by {
+    if every place in fields { not usual.has(place) } { fields_give_loop(shapes, usual, fields) }
+  }
+
+  prove every place: Place {
+    if pointers.has(place) { usual.has(place) }
+  }
+
+  prove every place: Place {
+    if usual.has(place) { pointers.has(place) }
+  } by {
+    if not pointers.has(place) {
+      fewer_pointers_keep_loop(shapes, usual.without(place), pointers)
+    }
+  }
+}
+
+proof fn fewer_pointers_keep_loop(
+  shapes: Map<Text, Shape>,
+  more: SpecSet<Place>,
+  fewer: SpecSet<Place>,
+) {
+  require has_loop(shapes, more),
+    every place: Place {
+      if fewer.has(place) { more.has(place) }
+    }
+
+  claim has_loop(shapes, fewer)
+
+  prove every names: List<Text> {
+    if is_loop(shapes, more, names) { is_loop(shapes, fewer, names) }
+  }
+}
