@@ -302,7 +302,7 @@ fn Search.advance(edit self, dag: Dag, other: Search) -> Size? {
     @avoids(other)
   }
 
-  visit = @frontier.pop(is_nearer) else panic("a search that has ended gets no turn")
+  visit = @frontier.pop(is_nearer) else never
   @passed.push(visit)
 
   var met: Size? = none

@@ -293,7 +293,7 @@ fn node_of(shapes: Map<Text, Shape>, name: Text) -> Size {
   proved require shapes.has(name)
   claim result == node_at(shapes, name) and result < shapes.size
 
-  shapes.position(name) else panic("a schema defines every name that it uses")
+  shapes.position(name) else never
 }
 
 // The closers are the pointers that nobody asked for, whose fields would have closed loops.
@@ -449,7 +449,7 @@ fn Nesting.loop_fields(self, shapes: Map<Text, Shape>, edges: [Edge]) -> List<Pl
   prove every edge in edges { @knows(edge) }
   fields = edges.map(edge => @links[edge.id].place)
   proof edges_give_fields(shapes, self, edges[0], edges, fields)
-  first = edges.find_min_by(edge => edge.id) else panic("a loop has an edge")
+  first = edges.find_min_by(edge => edge.id) else never
   proof loop_can_turn(shapes, fields, first)
   fields[first..] + fields[..first]
 }
