@@ -1,7 +1,7 @@
 # Notes
 
 ## Open questions
-None.
+- **Does "a chain of small loops" cover small loops that also join up into very many long ones?** It's taken not to. Loops that are separate, or that share a type or a field with their neighbors, are laid out well within the five seconds. But each field that closes a long loop costs a search of that loop, so a ladder of 200,000 types with fields both ways along every side can take far longer, if the lists keep its two rails inline in opposite directions.
 
 ## Rules that must always hold
 1. Every example is a value of the type that it's given for.

@@ -1,5 +1,5 @@
 # inhabit
-A Stet package that checks mutually recursive data definitions. It says which types are empty, finite or unbounded, counts the finite ones and builds a smallest value of each. For code generators, it picks the fields to store behind a pointer so that every type has a fixed size.
+A Stet package that checks mutually recursive data definitions. It says which types are empty, finite or unbounded, counts the finite ones and builds a smallest value of each. For code generators, it picks the fields to store behind a pointer so that every type has a fixed size, and gives layouts that can be steered and kept stable.
 
 Add it to your project with `stet add PATH/TO/inhabit local/inhabit`.
 
@@ -56,12 +56,103 @@ demo/main.stet is a longer example.
 | `schema.counts()` | A Map from each name to `:empty`, `:finite(big.Nat)`, `:finite_but_huge` or `:unbounded`. |
 | `schema.examples()` | A Map from each type that isn't empty to a smallest `value`, and the number of `nodes` in it. Each primitive, record, case, option and list is one node. |
 | `schema.pointers()` | The Set of fields that need a pointer, each as `Place { owner, case, field }`. An option holds its value directly, and a list doesn't. None of the pointers can be left out, though another choice may have fewer. |
+| `schema.layout(…)` | Pointers that you can steer and keep stable, and an order to write the types in. See [Layouts](#layouts). |
 
-Each takes about linear time, apart from arithmetic on large numbers, and a fraction of a second for 200,000 simple definitions. But a short schema can have enormous answers:
+The first three take about linear time, apart from arithmetic on large numbers, and a fraction of a second for 200,000 simple definitions. But a short schema can have enormous answers:
 - A count that takes more than 100,000 bits is `:finite_but_huge`. To change that, call `counts(max_bits: n)`.
 - A primitive's range is kept in full, whatever `max_bits` is, so `bits(width)` takes `width` bits of memory.
 - A smallest value can double in size with each definition. Examples share their parts, so they're still cheap to build, but look at `nodes` before you print, compare or walk all of one. `value.abridged(max_nodes)` prints just the start.
 - `nodes` is exact and has no limit, so `examples()` takes 2.5 GB for 200,000 definitions that each double the last. `counts()` and `pointers()` don't pay for that.
+
+## Layouts
+`pointers()` may move old pointers when a schema grows, which breaks the code that uses those fields. So if you generate code that others rely on, call `layout`. Save its `pointers` and `inline` with each release, and pass both back for the next:
+
+```stet
+import json { Json }
+import local/inhabit { Layout, Place, Schema, bits, case, field, primitive, record, variant }
+
+// What to save with a release. Keep a Place's parts, and not its text, since two can print alike.
+data Published { pointers: List<Parts>, inline: List<Parts> }
+type Parts = (Text, Text?, Text)
+
+Published is Json
+
+fn parts(fields: [Place]) -> List<Parts> { fields.map(each => (each.owner, each.case, each.field)) }
+
+fn places(saved: [Parts]) -> List<Place> {
+  saved.map(each => Place { owner: each.0, case: each.1, field: each.2 })
+}
+
+fn show(title: Str, layout: Layout) {
+  Console.print("{title}: pointers {layout.pointers}, order {layout.order.join(" ")}")
+}
+
+fn main() {
+  int = primitive("Int", bits(64), "0")
+  sum = record("Sum", [field("left", :named("Expr")), field("right", :named("Expr"))])
+  num = case("num", [field("value", :named("Int"))])
+  add = case("add", [field("sum", :named("Sum"))])
+
+  // The first version has nothing to keep to.
+  first = Schema.new([int, variant("Expr", [num, add]), sum]).layout()
+  show("version 1", first)
+  saved = json.encode(Published { pointers: parts(first.pointers), inline: parts(first.inline) })
+
+  // The second has a new case, and defines Sum first.
+  neg = case("neg", [field("of", :named("Expr"))])
+  schema = Schema.new([sum, int, variant("Expr", [num, add, neg])])
+  published = json.decode<Published>(saved)
+  second = schema.layout(
+    published_pointers: places(published.pointers),
+    published_inline: places(published.inline),
+  )
+
+  show("version 2", second)
+  for place in second.changed { Console.print("breaking change: {place}") }
+
+  show("from scratch", schema.layout())
+}
+```
+```text
+version 1: pointers [Sum.left, Sum.right], order Int Sum Expr
+version 2: pointers [Sum.left, Sum.right, Expr.neg.of], order Sum Int Expr
+from scratch: pointers [Expr.add.sum, Expr.neg.of], order Int Expr Sum
+```
+If you keep your demands, and only add or reorder types, cases and fields, no published field changes. After any other edit, look at `changed` before you release.
+
+`layout` takes four lists of `Place`s. Each is empty by default, and its order and repeats don't matter.
+
+| List | Its fields |
+|-|-|
+| `demanded_pointers` | Must have a pointer. A demand may name any field, even a list or a primitive, as in `Place { owner: "Expr", case: "num", field: "value" }`. A record's field has `case: none`. |
+| `demanded_inline` | Must have no pointer. |
+| `published_pointers` | Had a pointer in an earlier layout. Those that no longer exist are ignored. |
+| `published_inline` | Were inline in that layout. Those that no longer exist are ignored. |
+
+1. A demand outranks what was published.
+2. A demanded pointer stays, and so does a published one, even if no loop needs it.
+3. Each other field is inline, unless it would close a loop with the inline fields that rank before it. Fields demanded inline rank first, then those published inline, then those that `pointers()` leaves inline, and then the rest. Within a rank, the field that's defined first comes first.
+
+So with four empty lists, the pointers are those of `pointers()`. A `Layout` has five lists, and the first four are in the order of the definitions:
+
+| List | Holds |
+|-|-|
+| `pointers` | The fields to store behind a pointer. |
+| `inline` | Every other field. |
+| `spare` | Each pointer that could be taken away, alone, without making a loop. To drop one in a breaking release, demand it inline instead. Two spare pointers may be on the same loop, so look again after each. |
+| `changed` | Each field that was published one way and is now the other. |
+| `order` | Every type, after all that it directly contains, as C needs. Of the types that could come next, the one that's defined first does. |
+
+It fails with a `LayoutProblem`, which prints as a sentence. If there are several, it gives one of them.
+
+| Problem | Means that |
+|-|-|
+| `:unknown_field(place)` | A demand names a field that doesn't exist. |
+| `:demanded_both_ways(place)` | A field is in both demands. |
+| `:published_both_ways(place)` | A field is in both published lists, whether it exists or not. |
+| `:inline_loop(places)` | These fields are demanded inline, and form a loop. The one that's defined first comes first, and each holds the owner of the next. |
+
+Whatever the lists hold, a layout takes a second or two for 200,000 types in a chain or a chain of small loops, and no more for 2,000 types with 10,000 fields. But each field that closes a long loop costs a search of that loop, so the time is quadratic if very many do, as when every type in a long chain also holds the first.
 
 ## What's proved
 For every schema:
@@ -72,10 +163,16 @@ For every schema:
 - There's one count for each definition, in the order of the definitions.
 - `values(n)` gives a primitive n values, and `bits(width)` gives it 2 to the power `width`.
 - With the chosen pointers, no type directly contains itself. Without any one of them, some type does.
+- A layout has every field as a pointer or inline, and never both. It meets every demand, and no type in it directly contains itself.
+- A published pointer that still exists stays, unless it's demanded inline. A field that's neither demanded nor published as a pointer gets one only if it would close a loop with inline fields of its own rank or an earlier one. With four empty lists, the fields with pointers are those of `pointers()`.
+- `spare` and `changed` have just the fields that they should, and only a demanded or published pointer is spare.
+- `order` has every type once, after all that it directly contains. Of the types that could come next, the one that's defined first does.
+- `layout` fails exactly when one of its four problems applies, and the one that it reports is real. A loop's fields are all demanded inline, each is listed once and holds the owner of the next, and no choice of pointers could meet those demands.
+- If a layout is published, the demands are kept, and every old field is still there with the same type, the next layout isn't refused, and no published field changes.
 - `Schema.new` accepts definitions exactly when no name is repeated or undefined and no primitive has a count of 0. The schema then holds just those definitions, in order.
 - Every loop and recursion ends, and no index or lookup fails.
 
-meaning.stet defines these terms. The proofs are of the algorithms themselves, and no answer is checked at run time.
+meaning.stet defines these terms, and proved.stet has the claims that compare calls. The proofs are of the algorithms themselves, and no answer is checked at run time.
 
 ### Where the proofs stop
 - They take your word for a primitive's range, and that its example is one of its values.
@@ -85,6 +182,8 @@ meaning.stet defines these terms. The proofs are of the algorithms themselves, a
 
 ## What's only tested
 - Which pointers are chosen when several sets would do, and the order that they're listed in. Both are compared with a plain recursive walk on random schemas.
+- That within a rank, a layout favors the field that's defined first, and that the order and repeats of the four lists don't matter.
+- That a layout lists each field once and in the order of the definitions, and that a refused loop begins with the field that's defined first.
 - That `max_bits` is 100,000 by default.
 - That `primitive`, `record`, `variant`, `case` and `field` build the definitions that they say.
 - Which problem `Schema.new` reports when it refuses definitions.
@@ -92,4 +191,4 @@ meaning.stet defines these terms. The proofs are of the algorithms themselves, a
 - That very long, wide or deeply nested schemas are handled quickly and don't overflow the stack, and that `counts` and `pointers` take little memory however large the examples are.
 - That another project can add the package, rely on its claims and be released.
 
-Counts, examples and pointers are also compared with slow models on random schemas, as a check on the terms in meaning.stet.
+Counts, examples, pointers and layouts are also compared with slow models on random schemas, as a check on the terms in meaning.stet.

@@ -3,6 +3,10 @@
 # some of the package's claims again, and can fail even though they're proved here.
 set -eu
 
+# Where README.md's example is, and which program in tests/importer/ relies on the claims.
+heading=${1:-# inhabit}
+program=${2:-main.stet}
+
 package=$PWD
 work=$(mktemp -d)
 trap 'rm -rf "$work"' EXIT
@@ -10,9 +14,10 @@ trap 'rm -rf "$work"' EXIT
 # A user has none of the proofs that this machine has already found.
 export STET_CACHE="$work/cache"
 
-# Prints the first block of README.md that's in the given language.
+# Prints the first block that's in the given language, after that heading.
 readme_block() {
-  sed -n "/^\`\`\`$1\$/,\$p" "$package/README.md" | sed -e 1d -e '/^```$/,$d'
+  sed -n "/^$heading\$/,\$p" "$package/README.md" |
+    sed -n "/^\`\`\`$1\$/,\$p" | sed -e 1d -e '/^```$/,$d'
 }
 
 stet new "$work/user" tool empty
@@ -24,5 +29,5 @@ stet release
 out/main > "$work/printed"
 readme_block text | diff - "$work/printed"
 
-sed 's|^import inhabit|import local/inhabit|' "$package/tests/importer/main.stet" > src/main.stet
+sed 's|^import inhabit|import local/inhabit|' "$package/tests/importer/$program" > src/main.stet
 stet release
