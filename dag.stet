@@ -85,11 +85,13 @@ pub fn Dag.make_way(edit self, edge: Edge) -> List<Edge>? {
 
   var ahead = Search.new(self, :forward, edge.to), behind = Search.new(self, :backward, edge.from)
   loop {
+    // Both searches stay sound, and no node is reached by both until they meet.
     invariant ahead.way is :forward and ahead.start == edge.to and ahead.is_sound(self)
     invariant behind.way is :backward and behind.start == edge.from and behind.is_sound(self)
     invariant ahead.avoids(behind)
     decreases 2 * @size() - ahead.passed.size - behind.passed.size
 
+    // Neither passes a node twice, so the loop ends.
     proof passes_each_once(self, ahead)
     proof passes_each_once(self, behind)
 
@@ -136,7 +138,6 @@ pub fn Dag.ends_first(self) -> Set<Size> {
     invariant @are_waiting(waiting, listed)
     invariant @are_covered(ready.items(), waiting, listed)
     invariant @is_listed_in_turn(listed.keys())
-    invariant listed.size <= @size()
     decreases (@size() - listed.size, ready.size)
 
     spec before = ready.items()
@@ -152,7 +153,6 @@ pub fn Dag.ends_first(self) -> Set<Size> {
       proof lowest_is_next(self, before, waiting, earlier, pending)
       proof pigeonhole_in_range(listed.keys(), node => node, 0, @size())
       proof listing_grows(self, earlier.keys(), pending.node)
-      prove listed.keys() == earlier.keys() + [pending.node]
       wake(edit ready, edit waiting, pending.node)
     }
   }
@@ -175,15 +175,11 @@ fn wake(edit ready: Heap<Pending>, edit waiting: List<List<Pending>>, node: Size
 
   woken = replace(edit waiting[node], [])
   for at, item in woken {
-    invariant is_heap(ready.items(), is_lower)
-    invariant every each in ready.items() { (old ready).items().has(each) or woken.has(each) }
     invariant every each in (old ready).items() { ready.items().has(each) }
     invariant every each in woken[..at] { ready.items().has(each) }
 
     ready.push(item, is_lower)
   }
-
-  prove every at, items in old waiting { at == node or waiting[at] == items }
 }
 
 // Gets past as many edges as it can. If any are left, it returns the node that the next leads to.
@@ -220,7 +216,6 @@ fn Dag.push_on(edit self, search: Search, spacing: Int) {
 
   var depth = search.limit()
   for at, visit in reverse search.passed {
-    invariant @has_same_edges(old self)
     invariant depth == search.limit() - spacing * (search.passed.size - at)
     invariant every i in at..search.passed.size {
       @depth(search.way, search.passed[i].node) >= depth

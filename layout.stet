@@ -331,7 +331,6 @@ fn Nesting.choose(
   closers = @hold_by_rank(shapes, ranks)
   pointers = Set.of(places.filter(place => wishes.keeps_pointer(place) or closers.has(place)))
   choice = Choice { pointers, closers }
-  prove choice.is_complete(shapes, wishes)
   proof choice_is_sound(shapes, self, wishes, ranking, ranks, choice)
   choice
 }
@@ -356,15 +355,6 @@ fn Nesting.hold_by_rank(edit self, shapes: Map<Text, Shape>, ranks: [Rank?]) -> 
 
   var closers = Set<Place>()
   for rank in 0..last_rank + 1 {
-    invariant @is_of(shapes) and @blocks(ranks, closers)
-    invariant every edge: Edge {
-      if @dag.has(edge) { is_within(ranks, edge.id, rank - 1) }
-    }
-
-    invariant every id, link in @links {
-      if is_within(ranks, id, rank - 1) { @dag.has(@edges[id]) or closers.has(link.place) }
-    }
-
     for next, edge in @edges {
       invariant @is_of(shapes) and @blocks(ranks, closers)
       invariant every held: Edge {
@@ -378,13 +368,9 @@ fn Nesting.hold_by_rank(edit self, shapes: Map<Text, Shape>, ranks: [Rank?]) -> 
       }
 
       if ranks[next] != rank { continue }
-      spec before = @dag
-      answer = @dag.add(edge)
-      proof stays_blocked(before, @dag, ranks)
-      edges = answer else continue
+      edges = @dag.add(edge) else continue
       prove every step in edges { is_within(ranks, step.id, rank) }
       if rank == demanded_rank { fail :inline_loop(@loop_fields(shapes, edges)) }
-      prove is_blocked(@dag, ranks, edge, rank)
       closers.add(@links[next].place)
     }
   }

@@ -21,10 +21,6 @@ pub fn published_fields_stay(
     return true  // Nothing was published.
   }
 
-  prove every place in first.inline {
-    is_field(before.shapes, place) and not first.pointers.has(place)
-  }
-
   prove if keeps_fields(before.shapes, after.shapes) { fits(after.shapes, first) } by {
     old_fields_have_no_loop(before.shapes, after.shapes, first)
   }
@@ -157,7 +153,6 @@ proof fn old_fields_have_no_loop(before: Map<Text, Shape>, after: Map<Text, Shap
     }
   } by {
     if every place in fields { first.inline.has(place) } {
-      prove is_field_loop(before, fields)
       fields_give_loop(before, SpecSet.of(first.pointers), fields)
     }
   }

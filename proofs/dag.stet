@@ -76,16 +76,7 @@ pub proof fn loop_is_simple(dag: Dag, first: Edge, edges: [Edge]) {
 
   prove every j in 1..edges.size {
     every i in 1..j + 1 { dag.level(edges[i].from) < dag.level(edges[j].to) }
-  } by {
-    levels_rise(dag, first, edges, j)
   }
-}
-
-proof fn levels_rise(dag: Dag, first: Edge, edges: [Edge], end: Int) {
-  require dag.is_loop_with(first, edges), 1 <= end < edges.size
-  claim every i in 1..end + 1 { dag.level(edges[i].from) < dag.level(edges[end].to) }
-
-  if end > 1 { levels_rise(dag, first, edges, end - 1) }
 }
 
 spec fn Pending.is_sound(self, dag: Dag, listed: Set<Size>) -> Bool {
@@ -142,8 +133,6 @@ proof fn lowest_is_next(
 proof fn listing_grows(dag: Dag, nodes: [Size], next: Size) {
   require dag.is_listed_in_turn(nodes), dag.comes_next(nodes, next)
   claim dag.is_listed_in_turn(nodes + [next])
-
-  prove every at in 0..nodes.size + 1 { (nodes + [next])[..at] == nodes[..at] }
 }
 
 // With none ready, a node that isn't listed waits for another at a higher level, and so on forever.

@@ -56,24 +56,6 @@ spec fn Nesting.blocks(self, ranks: [Rank?], places: Set<Place>) -> Bool {
   }
 }
 
-proof fn stays_blocked(before: Dag, after: Dag, ranks: [Rank?]) {
-  require every edge: Edge {
-    if before.has(edge) { after.has(edge) }
-  }
-
-  claim every edge: Edge {
-    every rank: Int {
-      if is_blocked(before, ranks, edge, rank) { is_blocked(after, ranks, edge, rank) }
-    }
-  }
-
-  prove every edge: Edge {
-    every edges: List<Edge> {
-      if before.is_loop_with(edge, edges) { after.is_loop_with(edge, edges) }
-    }
-  }
-}
-
 spec fn places_along(links: [Link], edges: [Edge], fields: [Place]) -> Bool {
   fields.size == edges.size
     and every i, edge in edges { edge.id < links.size and fields[i] == links[edge.id].place }
@@ -92,11 +74,7 @@ proof fn edges_give_fields(
 
   dag.loop_is_simple(nesting.dag, first, edges)
   prove every edge in edges { nesting.knows(edge) }
-  prove every i, edge in edges {
-    stores_inline(shapes, fields[i], nesting.links[edge.id].target)
-  }
 
-  prove every i in 1..edges.size { nesting.links[edges[i - 1].id].target == fields[i].owner }
   prove nesting.links[edges[edges.size - 1].id].target == fields[0].owner
 }
 
@@ -128,30 +106,10 @@ proof fn rising_has_no_loop(shapes: Map<Text, Shape>, nesting: Nesting, pointers
         is_above(shapes, nesting.dag, inner, outer)
       }
     }
-  } by {
-    containment_is_an_edge(shapes, nesting, pointers, outer, inner)
   }
 
   prove every names: List<Text> { not is_loop(shapes, pointers, names) } by {
     if is_loop(shapes, pointers, names) { names_rise(shapes, nesting.dag, names, names.size - 1) }
-  }
-}
-
-proof fn containment_is_an_edge(
-  shapes: Map<Text, Shape>,
-  nesting: Nesting,
-  pointers: SpecSet<Place>,
-  outer: Text,
-  inner: Text,
-) {
-  require are_all_links(shapes, nesting.links), contains_directly(shapes, pointers, outer, inner)
-  require fits_in_a_type(inner)
-  claim any link in nesting.links {
-    link.place.owner == outer and link.target == inner and not pointers.has(link.place)
-  }
-
-  prove every place: Place {
-    if stores_inline(shapes, place, inner) { nesting.links.has(Link { place, target: inner }) }
   }
 }
 
@@ -174,11 +132,6 @@ proof fn loop_can_turn(shapes: Map<Text, Shape>, fields: [Place], first: Int) {
 
   spec turned = fields[first..] + fields[..first]
   claim is_field_loop(shapes, turned) and turned.all_distinct(place => place)
-}
-
-proof fn links_are_fields(shapes: Map<Text, Shape>, links: [Link]) {
-  require are_all_links(shapes, links)
-  claim every link in links { is_field(shapes, link.place) }
 }
 
 // An edge of the graph rises, and one that would close a loop can't.
@@ -254,11 +207,9 @@ proof fn choice_is_sound(
 
   claim choice.is_sound(shapes, wishes, ranking) and nesting.follows(chosen)
 
-  links_are_fields(shapes, nesting.links)
   closers_are_out(shapes, nesting, ranks, choice.closers)
   prove nesting.follows(chosen)
   rising_has_no_loop(shapes, nesting, chosen)
-  prove every place in choice.closers { not ranking.demanded.has(place) }
   prove every place in choice.closers {
     closes_loop(shapes, chosen, ranking, place) and has_loop(shapes, chosen.without(place))
   } by {
@@ -338,6 +289,6 @@ proof fn edges_need_pointer(
   prove every edge in edges { nesting.knows(edge) }
 
   fields = edges.map(edge => nesting.links[edge.id].place)
-  edges_give_fields(shapes, nesting, first, edges, fields)
+  edges_give_fields(shapes, nesting, first, edges, fields)  // So the fields are a loop too.
   fields_give_loop(shapes, pointers.without(nesting.links[first.id].place), fields)
 }

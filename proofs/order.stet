@@ -31,28 +31,6 @@ proof fn turns_agree(
   claim could_come_next(shapes, pointers, names, name) == nesting.dag.could_come_next(nodes, node)
 
   names_match_nodes(shapes, nodes, names)
-  prove every edge: Edge {
-    if nesting.dag.has(edge) and edge.from == node {
-      edge.to < shapes.size and contains_directly(shapes, pointers, name, shapes.key_at(edge.to))
-    }
-  } by {
-    link = nesting.links[edge.id]
-    prove stores_inline(shapes, link.place, link.target) and not pointers.has(link.place)
-    prove link.place.owner == name and link.target == shapes.key_at(edge.to)
-  }
-
-  prove every inner: Text {
-    if contains_directly(shapes, pointers, name, inner) {
-      any edge in nesting.edges {
-        nesting.dag.has(edge)
-          and edge.from == node
-          and edge.to < shapes.size
-          and shapes.key_at(edge.to) == inner
-      }
-    }
-  } by {
-    containment_is_an_edge(shapes, nesting, pointers, name, inner)
-  }
 }
 
 proof fn next_node_is_next_type(
@@ -88,7 +66,6 @@ proof fn orders_agree(
   claim is_writing_order(shapes, pointers, names)
 
   names_match_nodes(shapes, nodes, names)
-  prove every name, _ in shapes { names.has(name) } by { prove nodes.has(node_at(shapes, name)) }
   prove every at, name in names { comes_next(shapes, pointers, names[..at], name) } by {
     next_node_is_next_type(shapes, nesting, pointers, nodes[..at], names[..at], nodes[at])
   }
