@@ -3,9 +3,8 @@
 # some of the package's claims again, and can fail even though they're proved here.
 set -eu
 
-# Where README.md's example is, and which program in tests/importer/ relies on the claims.
-heading=${1:-# inhabit}
-program=${2:-main.stet}
+# Each argument is a program in tests/importer/, or the heading of an example in README.md.
+[ $# -gt 0 ] || set -- '# inhabit'
 
 package=$PWD
 work=$(mktemp -d)
@@ -14,9 +13,9 @@ trap 'rm -rf "$work"' EXIT
 # A user has none of the proofs that this machine has already found.
 export STET_CACHE="$work/cache"
 
-# Prints the first block that's in the given language, after that heading.
+# Prints the first block that's in the given language, after the given heading.
 readme_block() {
-  sed -n "/^$heading\$/,\$p" "$package/README.md" |
+  sed -n "/^$2\$/,\$p" "$package/README.md" |
     sed -n "/^\`\`\`$1\$/,\$p" | sed -e 1d -e '/^```$/,$d'
 }
 
@@ -24,10 +23,17 @@ stet new "$work/user" tool empty
 cd "$work/user"
 stet add "$package" local/inhabit
 
-readme_block stet > src/main.stet
-stet release
-out/main > "$work/printed"
-readme_block text | diff - "$work/printed"
-
-sed 's|^import inhabit|import local/inhabit|' "$package/tests/importer/$program" > src/main.stet
-stet release
+for job in "$@"; do
+  case $job in
+    *.stet)
+      sed 's|^import inhabit|import local/inhabit|' "$package/tests/importer/$job" > src/main.stet
+      stet release
+      ;;
+    *)
+      readme_block stet "$job" > src/main.stet
+      stet release
+      out/main > "$work/printed"
+      readme_block text "$job" | diff - "$work/printed"
+      ;;
+  esac
+done

@@ -1,6 +1,6 @@
 // Calls each of the package's functions that has claims, and relies on all that they say, as a
-// user's own proofs may. test/importer.sh releases this in another project. layouts.stet does the
-// same for `layout`.
+// user's own proofs may. test/importer_claims.sh releases this in another project, and
+// layouts.stet does the same for `layout`.
 
 import big
 import inhabit { Count, Definition, Example, Listing, Place, Problem, Range, Schema }
