@@ -1,7 +1,7 @@
 # Notes
 
 ## Open questions
-- **Does "a chain of small loops" cover small loops that also join up into very many long ones?** It's taken not to. Loops that are separate, or that share a type or a field with their neighbors, are laid out well within the five seconds. But each field that closes a long loop costs a search of that loop, so a ladder of 200,000 types with fields both ways along every side can take far longer, if the lists keep its two rails inline in opposite directions.
+- **Does "a chain of small loops" cover small loops that also join up into very many long ones?** It's taken not to. A chain whose loops are all small is laid out within the five seconds, whether they're separate or share types or fields. But each field that closes a long loop costs a search of that loop, so a ladder of 200,000 types, whose two rails run in opposite directions and whose rungs run both ways, can take minutes if its rails are published inline.
 
 ## Rules that must always hold
 1. Every example is a value of the type that it's given for.
