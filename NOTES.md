@@ -1,7 +1,7 @@
 # Notes
 
 ## Open questions
-- **Does "a chain of small loops" cover small loops that also join up into very many long ones?** It's taken not to. A chain whose loops are all small is laid out within the five seconds, whether they're separate or share types or fields. But each field that closes a long loop costs a search of that loop, so a ladder of 200,000 types, whose two rails run in opposite directions and whose rungs run both ways, can take minutes if its rails are published inline.
+- **With `drop_spare`, which pointers go when the spare ones can't all go?** The ticket takes away every published pointer that's spare, but each is only spare alone. If A holds B and B holds A, and both fields were published as pointers, then both are spare, and without both A would contain itself. Rule 7 outranks the ticket there. They're taken away one at a time, in the order of the definitions, and one stays if it's needed by its turn. So A's field becomes inline, and B's keeps its pointer, which is no longer spare. Wherever they can all go, they all do.
 
 ## Rules that must always hold
 1. Every example is a value of the type that it's given for.
@@ -14,7 +14,10 @@
 8. Only a demanded or published pointer can be spare.
 9. A layout orders each type after all that it directly contains.
 10. Demands are refused for a loop only if no choice of pointers could meet them.
-11. If a layout is published, the demands are kept, and types, cases and fields are only added or reordered, then no published field changes.
+11. If a layout is published, the demands are kept, and types, cases and fields are only added or reordered, then no published field changes in a layout that's made with `drop_spare` off.
+12. `drop_spare` never gives a pointer to a field that would be inline without it.
+13. With `drop_spare` on, only a demanded pointer can be spare.
+14. If a layout made with `drop_spare` on is published, and the schema and demands are kept, then no field changes in the next, with the switch on or off.
 
 ## Other rules
 ### Definitions
@@ -36,9 +39,10 @@
 
 ### Layouts
 - A layout takes the fields that are demanded as pointers or inline, and those that were published as pointers or inline. The order and repeats of those lists don't matter. A demand may name any field, and published fields that no longer exist are ignored.
-- A demand outranks what was published. Apart from that, a demanded or published pointer stays, even if no loop needs it.
+- A demand outranks what was published. Apart from that, a demanded pointer stays, even if no loop needs it, and so does a published one unless `drop_spare` is on.
 - Each other field is inline, unless it would close a loop with the inline fields that rank before it. The ranks are: demanded inline, published inline, left inline by `pointers()`, and the rest. Within a rank, the field that's defined first comes first.
+- `drop_spare` is off by default. With it on, each published pointer that would be spare and isn't demanded becomes inline, and is listed as changed, unless that would close a loop with those defined before it that did. Every other field is as it would be with the switch off. Spare and order describe the layout that's returned.
 - A pointer is spare if it could be taken away, alone, without making a loop. A field is changed if it was published one way and is now the other.
 - Pointers, inline, spare and changed fields are listed in the order of the definitions. The layout's order has every type once, and of those that could come next, the one that's defined first does.
 - A layout is refused if a demand names a field that doesn't exist, if a field is in both demands or both published lists (whether it exists or not), or if the fields demanded inline form a loop. A loop's fields are listed once each, from the one that's defined first, so that each holds the owner of the next. Of several problems, any one may be reported.
-- Whatever the lists hold, five seconds is enough for 2,000 types with 10,000 fields that all refer to each other, and for 200,000 types in a chain or a chain of small loops, in any order of definition.
+- Whatever the lists hold, and with `drop_spare` on or off, five seconds is enough for 2,000 types with 10,000 fields that all refer to each other, and for 200,000 types in a chain or a chain of small loops, in any order of definition. That doesn't cover small loops that also join up into very many long ones, such as a ladder whose rails run in opposite directions and whose rungs run both ways.
