@@ -39,13 +39,14 @@ type Wishes {
   demanded_inline: Set<Place>,
   published_pointers: Set<Place>,
   published_inline: Set<Place>,
+  drop_spare: Bool,
 }
 
 // Where fields would form a loop, those with a lower rank stay inline.
 type Rank = Int where 0 <= it <= last_rank
 
 const demanded_rank = 0
-const last_rank = 3
+const last_rank = 4
 
 // Returns a layout that meets the demands. To keep it stable as the schema grows, pass the
 // `pointers` and `inline` of the last layout as what was published. With four empty lists, its
@@ -55,12 +56,17 @@ const last_rank = 3
 // other field is inline, unless it would close a loop with the inline fields that rank before it.
 // First come the fields that are demanded inline, then those published inline, then those that
 // `pointers()` leaves inline, and then the rest. Each rank is in the order of the definitions.
+//
+// `drop_spare` is for a breaking release. It takes away the published pointers that would be spare
+// and aren't demanded, and leaves every other field as it would be. If they can't all go without
+// making a loop, they go in the order of the definitions, and one stays if it's needed by its turn.
 pub fn Schema.layout(
   self,
   demanded_pointers: [Place] = [],
   demanded_inline: [Place] = [],
   published_pointers: [Place] = [],
   published_inline: [Place] = [],
+  drop_spare: Bool = false,
 ) -> Layout fails LayoutProblem {
   // Every field is one or the other, as any demand says, and no type directly contains itself.
   claim if succeeds {
@@ -80,8 +86,9 @@ pub fn Schema.layout(
 
   claim if succeeds { not has_loop(@shapes, SpecSet.of(result.pointers)) }
 
-  // A published pointer stays, and any pointer that nobody asked for has a reason.
-  claim if succeeds {
+  // A published pointer stays unless spare ones are dropped, and any other that wasn't demanded has
+  // a reason.
+  claim if succeeds and not drop_spare {
     every place in published_pointers { demanded_inline.has(place) or not result.inline.has(place) }
   }
 
@@ -148,6 +155,7 @@ pub fn Schema.layout(
     demanded_inline: Set.of(demanded_inline),
     published_pointers: Set.of(published_pointers),
     published_inline: Set.of(published_inline),
+    drop_spare,
   }
 
   wishes.check(places)
@@ -256,15 +264,17 @@ fn Wishes.check(self, places: [Place]) fails LayoutProblem {
 // Whether the field has a pointer even if no loop needs it.
 fn Wishes.keeps_pointer(self, place: Place) -> Bool {
   @demanded_pointers.has(place)
-    or (@published_pointers.has(place) and not @demanded_inline.has(place))
+    or (not @drop_spare and @published_pointers.has(place) and not @demanded_inline.has(place))
 }
 
-// A field that keeps its pointer has no rank.
+// A field that keeps its pointer has no rank. A published pointer that may be dropped ranks last,
+// so that dropping it can't cost another field a pointer.
 fn Wishes.rank(self, place: Place, usual_pointers: Set<Place>) -> Rank? {
   if @keeps_pointer(place) { return none }
   if @demanded_inline.has(place) { return demanded_rank }
   if @published_inline.has(place) { return 1 }
-  if usual_pointers.has(place) { last_rank } else { 2 }
+  if @drop_spare and @published_pointers.has(place) { return last_rank }
+  if usual_pointers.has(place) { 3 } else { 2 }
 }
 
 fn Wishes.is_change(self, place: Place, has_pointer: Bool) -> Bool {

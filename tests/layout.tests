@@ -26,6 +26,12 @@ fn block() -> Definition {
 
 fn syntax() -> Schema { Schema.new([int(), expr(), sum(), block()]) }
 
+// The schema E, which is S with both of Sum's fields changed to Int.
+fn edited_syntax() -> Schema {
+  flat_sum = record("Sum", [field("left", :named("Int")), field("right", :named("Int"))])
+  Schema.new([int(), expr(), flat_sum, block()])
+}
+
 fn place(text: Str) -> Place {
   match text.split('.').list() {
     [owner, name] => Place { owner, case: none, field: name }
@@ -38,9 +44,20 @@ fn place(text: Str) -> Place {
 fn places(text: Str) -> List<Place> { text.words().map(word => place(word)) }
 
 // Lays the schema out with S's own layout as what was published.
-fn after_syntax(schema: Schema, demanded_inline: Str = "") -> Layout {
+fn after_syntax(
+  schema: Schema,
+  demanded_pointers: Str = "",
+  demanded_inline: Str = "",
+  drop_spare: Bool = false,
+) -> Layout {
   first = syntax().layout()
-  schema.layout([], places(demanded_inline), first.pointers, first.inline)
+  schema.layout(
+    places(demanded_pointers),
+    places(demanded_inline),
+    first.pointers,
+    first.inline,
+    drop_spare,
+  )
 }
 
 fn refusal(
@@ -55,6 +72,7 @@ fn refusal(
     places(inline),
     places(published_pointers),
     places(published_inline),
+    drop_spare: each(false, true),  // It fails for the same reasons either way.
   ) catch problem {
     return problem
   }
@@ -227,4 +245,99 @@ test "places that print alike are told apart" {
   in_record = Place { owner: "a.b", case: none, field: "c" }
   in_case = Place { owner: "a", case: "b", field: "c" }
   expect schema.layout(demanded_inline: [in_record]).pointers == [in_case]
+}
+
+test "drop_spare leaves a layout with no spare pointers as it is" {
+  expect after_syntax(syntax(), drop_spare: true) == syntax().layout()
+  expect syntax().layout(drop_spare: true) == syntax().layout()
+}
+
+test "drop_spare takes away the published pointers whose loops are gone" {
+  expect after_syntax(edited_syntax(), drop_spare: true) == Layout {
+    pointers: places("Block.last"),
+    inline: places("Expr.num.value Expr.add.sum Expr.block.body Sum.left Sum.right Block.items"),
+    spare: [],
+    changed: places("Sum.left Sum.right"),
+    order: ["Int", "Sum", "Block", "Expr"],
+  }
+
+  expect after_syntax(edited_syntax())
+    == Layout { ..syntax().layout(), spare: places("Sum.left Sum.right") }
+}
+
+test "drop_spare keeps a demanded pointer, even if it was published too" {
+  expect after_syntax(edited_syntax(), demanded_pointers: "Sum.left", drop_spare: true) == Layout {
+    pointers: places("Sum.left Block.last"),
+    inline: places("Expr.num.value Expr.add.sum Expr.block.body Sum.right Block.items"),
+    spare: places("Sum.left"),
+    changed: places("Sum.right"),
+    order: ["Int", "Sum", "Block", "Expr"],
+  }
+}
+
+test "drop_spare takes away a pointer that a demand made spare, and then nothing changes" {
+  layout = after_syntax(syntax(), demanded_inline: "Sum.left", drop_spare: true)
+  expect layout == Layout {
+    pointers: places("Expr.add.sum Block.last"),
+    inline: places("Expr.num.value Expr.block.body Sum.left Sum.right Block.items"),
+    spare: [],
+    changed: places("Expr.add.sum Sum.left Sum.right"),
+    order: ["Int", "Block", "Expr", "Sum"],
+  }
+
+  expect syntax().layout([], places("Sum.left"), layout.pointers, layout.inline, each(false, true))
+    == Layout { ..layout, changed: [] }
+}
+
+test "drop_spare takes a list's pointer too, and the order follows" {
+  schema = Schema.new([
+    record("A", [field("b", :named("B")), field("all", :list(:named("A")))]),
+    record("B", []),
+  ])
+
+  published = places("A.b A.all A.gone")
+  expect schema.layout(published_pointers: published, drop_spare: true) == Layout {
+    pointers: [],
+    inline: places("A.b A.all"),
+    spare: [],
+    changed: places("A.b A.all"),
+    order: ["B", "A"],
+  }
+
+  expect schema.layout(published_pointers: published).order == ["A", "B"]
+}
+
+test "a demanded pointer isn't spare once the other on its loop is dropped" {
+  schema = Schema.new([
+    record("A", [field("b", :named("B"))]),
+    record("B", [field("a", :option(:named("A")))]),
+  ])
+
+  expect schema.layout(places("A.b"), [], places("B.a"), [], drop_spare: true) == Layout {
+    pointers: places("A.b"),
+    inline: places("B.a"),
+    spare: [],
+    changed: places("B.a"),
+    order: ["A", "B"],
+  }
+}
+
+test "if every pointer on a loop is spare, drop_spare keeps the one that's defined last" {
+  schema = Schema.new([holding("A", ["C"]), holding("B", ["A"]), holding("C", ["B"])])
+  published = places("C.f0 B.f0 A.f0")
+  expect schema.layout(published_pointers: published).spare == places("A.f0 B.f0 C.f0")
+  expect schema.layout(published_pointers: published, drop_spare: true) == Layout {
+    pointers: places("C.f0"),
+    inline: places("A.f0 B.f0"),
+    spare: [],
+    changed: places("A.f0 B.f0"),
+    order: ["C", "A", "B"],
+  }
+}
+
+test "drop_spare doesn't move a pointer that's needed onto a new field" {
+  schema = Schema.new([holding("A", ["B"]), holding("B", ["A"])])
+  expect schema.layout().pointers == places("B.f0")
+  expect schema.layout(published_pointers: places("A.f0"), drop_spare: true).pointers
+    == places("A.f0")
 }
