@@ -17,7 +17,12 @@ fn has_loop(definitions: [Definition], inline: [Place]) -> Bool {
 }
 
 // The model. It returns none if the fields demanded inline form a loop.
-fn model(definitions: [Definition], demanded: Lists, published: Lists) -> Layout? {
+fn model(
+  definitions: [Definition],
+  demanded: Lists,
+  published: Lists,
+  drop_spare: Bool,
+) -> Layout? {
   if has_loop(definitions, demanded.inline) { return none }
 
   places = places_of(definitions)
@@ -34,6 +39,17 @@ fn model(definitions: [Definition], demanded: Lists, published: Lists) -> Layout
     if not has_loop(definitions, inline + [place]) { inline.push(place) }
   }
 
+  if drop_spare {
+    spare = places.filter(place => {
+      published.pointers.has(place)
+        and not demanded.pointers.has(place)
+        and not inline.has(place)
+        and not has_loop(definitions, inline + [place])
+    })
+
+    inline = with_spare(definitions, inline, spare)
+  }
+
   pointers = places.filter(place => not inline.has(place))
   Layout {
     pointers,
@@ -45,6 +61,18 @@ fn model(definitions: [Definition], demanded: Lists, published: Lists) -> Layout
     }),
     order: model_order(definitions, pointers),
   }
+}
+
+// The spare fields all become inline, or if that would make a loop, each that can by its turn.
+fn with_spare(definitions: [Definition], inline: [Place], spare: [Place]) -> List<Place> {
+  if not has_loop(definitions, inline + spare) { return inline + spare }
+
+  var more = copy inline
+  for place in spare {
+    if not has_loop(definitions, more + [place]) { more.push(place) }
+  }
+
+  more
 }
 
 fn model_order(definitions: [Definition], pointers: [Place]) -> List<Text> {
@@ -95,10 +123,11 @@ test "a layout is the model's, and so is a refusal for a loop" (seed: u64) {
   ]
   demanded = random_lists(edit rng, places, one_in: 1 + rng.below(8))
   published = random_lists(edit rng, places + gone, one_in: 1 + rng.below(3))
-  expected = model(definitions, demanded, published)
+  drop_spare = each(false, true)
+  expected = model(definitions, demanded, published, drop_spare)
   schema = Schema.new(definitions)
   layout = schema.layout(
-    demanded.pointers, demanded.inline, published.pointers, published.inline,
+    demanded.pointers, demanded.inline, published.pointers, published.inline, drop_spare,
   ) catch problem {
     expect expected is none
     :inline_loop(fields) = problem else panic("{problem}")
@@ -108,6 +137,38 @@ test "a layout is the model's, and so is a refusal for a loop" (seed: u64) {
 
   expect layout == expected
   expect layout.spare.all(place => demanded.pointers.has(place) or published.pointers.has(place))
+}
+
+// Most fields are published as pointers here, so that spare ones often share a loop.
+test "drop_spare adds no pointer, leaves none to drop, and settles at once" (seed: u64) {
+  var rng = random.new(seed)
+  definitions = random_definitions(edit rng, 8, max_fields: 4)
+  var demanded = random_lists(edit rng, places_of(definitions), one_in: 6)
+  while has_loop(definitions, demanded.inline) { _ = demanded.inline.pop() }
+
+  lists = random_lists(edit rng, places_of(definitions), one_in: 1 + rng.below(2))
+  published = Lists { pointers: lists.inline, inline: lists.pointers }
+  schema = Schema.new(definitions)
+  kept = schema.layout(demanded.pointers, demanded.inline, published.pointers, published.inline)
+  dropped = schema.layout(
+    demanded.pointers,
+    demanded.inline,
+    published.pointers,
+    published.inline,
+    drop_spare: true,
+  )
+
+  expect dropped == model(definitions, demanded, published, drop_spare: true)
+  expect can_lay_out(definitions, Set.of(dropped.pointers))
+  expect dropped.pointers.all(place => kept.pointers.has(place))
+  expect dropped.spare.all(place => demanded.pointers.has(place))
+  for drop_spare in [false, true] {
+    next = schema.layout(
+      demanded.pointers, demanded.inline, dropped.pointers, dropped.inline, drop_spare,
+    )
+
+    expect next == Layout { ..dropped, changed: [] }
+  }
 }
 
 // Adds a type, gives old types new cases and fields, and reorders everything.
