@@ -73,6 +73,16 @@ fn try_lists(name: Str, graph: Graph, order: Order, edit rng: random.Rng) {
 
   steered = tasks.isolated(limits: five_seconds, () => schema.layout(pointers, [], [], inline))
   check_order(graph, steered, what)
+
+  // All but those inline fields were published as pointers, so many loops have several that are
+  // spare.
+  rest = Set.of(plain.pointers + plain.inline).difference(Set.of(inline)).keys()
+  dropped = tasks.isolated(limits: five_seconds, () => {
+    schema.layout([], [], rest, inline, drop_spare: true)
+  })
+
+  check(dropped.spare.is_empty(), "spare pointers of {what}")
+  check_order(graph, dropped, what)
 }
 
 fn chains(edit rng: random.Rng) {
@@ -95,6 +105,12 @@ fn spare_pointers(edit rng: random.Rng) {
   pointers = List.filled_by(long - 1, at => place(at, 1))
   layout = tasks.isolated(limits: five_seconds, () => schema.layout(published_pointers: pointers))
   check(layout.spare.size == long - 1, "spare pointers of a chain")
+
+  dropped = tasks.isolated(limits: five_seconds, () => {
+    schema.layout(published_pointers: pointers, drop_spare: true)
+  })
+
+  check(dropped.pointers.is_empty() and dropped.changed == layout.spare, "dropped pointers")
 }
 
 fn long_refusal(edit rng: random.Rng) {
