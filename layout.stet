@@ -96,12 +96,13 @@ pub fn Schema.layout(
     demanded: Set.of(demanded_inline),
     published: Set.of(published_inline),
     usual_pointers: @pointers(),
+    droppable: if drop_spare { Set.of(published_pointers) } else { Set() },
   }
 
   claim if succeeds {
     every place in result.pointers {
       demanded_pointers.has(place)
-        or published_pointers.has(place)
+        or (published_pointers.has(place) and not drop_spare)
         or closes_loop(@shapes, SpecSet.of(result.pointers), ranking, place)
     }
   }
@@ -116,7 +117,7 @@ pub fn Schema.layout(
 
   claim if succeeds {
     every place in result.spare {
-      demanded_pointers.has(place) or published_pointers.has(place)
+      demanded_pointers.has(place) or (published_pointers.has(place) and not drop_spare)
     }
   }
 
@@ -320,6 +321,7 @@ fn Nesting.choose(
     demanded: wishes.demanded_inline,
     published: wishes.published_inline,
     usual_pointers,
+    droppable: if wishes.drop_spare { wishes.published_pointers } else { Set() },
   }
 
   proved require @is_of(shapes), every edge: Edge { not @dag.has(edge) }

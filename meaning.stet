@@ -294,12 +294,19 @@ pub spec fn is_field_loop(shapes: Map<Text, Shape>, fields: [Place]) -> Bool {
     and every i in 1..fields.size { stores_inline(shapes, fields[i - 1], fields[i].owner) }
 }
 
-// The fields that are demanded inline, those published inline, and what `pointers()` returns.
-pub spec data Ranking { demanded: Set<Place>, published: Set<Place>, usual_pointers: Set<Place> }
+// The fields that are demanded inline, those published inline, what `pointers()` returns, and the
+// published pointers if `drop_spare` is on.
+pub spec data Ranking {
+  demanded: Set<Place>,
+  published: Set<Place>,
+  usual_pointers: Set<Place>,
+  droppable: Set<Place> = Set(),
+}
 
 pub spec fn Ranking.of(self, place: Place) -> Int {
   if @demanded.has(place) { return 0 }
   if @published.has(place) { return 1 }
+  if @droppable.has(place) { return 4 }
   if not @usual_pointers.has(place) { 2 } else { 3 }
 }
 

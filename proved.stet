@@ -6,7 +6,7 @@ import ./inhabit {
 }
 
 // If a layout is published, the demands are kept and the schema only grows, the next layout isn't
-// refused, and no published field changes.
+// refused, and no published field changes unless it drops spare pointers. The first may have.
 pub fn published_fields_stay(
   before: Schema,
   after: Schema,
@@ -14,10 +14,13 @@ pub fn published_fields_stay(
   demanded_inline: [Place],
   older_pointers: [Place],
   older_inline: [Place],
+  first_drops_spare: Bool,
 ) -> Bool fails LayoutProblem {
   claim if keeps_fields(before.shapes, after.shapes) { succeeds and result }
 
-  first = before.layout(demanded_pointers, demanded_inline, older_pointers, older_inline) catch _ {
+  first = before.layout(
+    demanded_pointers, demanded_inline, older_pointers, older_inline, first_drops_spare,
+  ) catch _ {
     return true  // Nothing was published.
   }
 
@@ -25,7 +28,33 @@ pub fn published_fields_stay(
     old_fields_have_no_loop(before.shapes, after.shapes, first)
   }
 
-  is_kept(after, demanded_pointers, demanded_inline, first)
+  is_kept(after, demanded_pointers, demanded_inline, first, drop_spare: false)
+}
+
+// If a layout that dropped its spare pointers is published, and the schema and the demands are
+// kept, the next layout isn't refused, and no field changes, whether it drops spare ones or not.
+pub fn dropping_twice_changes_nothing(
+  schema: Schema,
+  demanded_pointers: [Place],
+  demanded_inline: [Place],
+  older_pointers: [Place],
+  older_inline: [Place],
+  drop_spare: Bool,
+) -> Bool fails LayoutProblem {
+  claim succeeds and result
+
+  first = schema.layout(
+    demanded_pointers,
+    demanded_inline,
+    older_pointers,
+    older_inline,
+    drop_spare: true,
+  ) catch _ {
+    return true  // Nothing was published.
+  }
+
+  proof old_fields_have_no_loop(schema.shapes, schema.shapes, first)
+  is_kept(schema, demanded_pointers, demanded_inline, first, drop_spare)
 }
 
 // Lays a schema out with `first` as what was published, and says whether its fields all stayed.
@@ -34,22 +63,31 @@ fn is_kept(
   demanded_pointers: [Place],
   demanded_inline: [Place],
   first: Layout,
+  drop_spare: Bool,
 ) -> Bool fails LayoutProblem {
   proved require every place in demanded_pointers { first.pointers.has(place) }
   proved require every place in demanded_inline { first.inline.has(place) }
+  proved require if drop_spare { is_lean(schema.shapes, demanded_pointers, first) }
   claim if fits(schema.shapes, first) { succeeds and result }
 
-  next = schema.layout(demanded_pointers, demanded_inline, first.pointers, first.inline)
+  next = schema.layout(demanded_pointers, demanded_inline, first.pointers, first.inline, drop_spare)
   spec ranking = Ranking {
     demanded: Set.of(demanded_inline),
     published: Set.of(first.inline),
     usual_pointers: schema.pointers(),
+    droppable: if drop_spare { Set.of(first.pointers) } else { Set() },
   }
 
   prove if fits(schema.shapes, first) {
     every place in first.inline { not next.pointers.has(place) }
   } by {
     early_ranks_close_no_loop(schema.shapes, SpecSet.of(next.pointers), ranking, first.inline)
+  }
+
+  prove if fits(schema.shapes, first) and drop_spare {
+    every place in first.pointers { next.pointers.has(place) }
+  } by {
+    needed_pointers_stay(schema.shapes, demanded_pointers, first, SpecSet.of(next.pointers))
   }
 
   next.changed.first() is none
@@ -122,6 +160,35 @@ spec fn fits(shapes: Map<Text, Shape>, layout: Layout) -> Bool {
     and has_no_loop_among(shapes, layout.inline)
 }
 
+// The layout has all of the schema's fields, and needs each pointer that wasn't demanded.
+spec fn is_lean(shapes: Map<Text, Shape>, demanded_pointers: [Place], layout: Layout) -> Bool {
+  (every place: Place {
+    if is_field(shapes, place) { layout.pointers.has(place) or layout.inline.has(place) }
+  })
+    and every place in layout.pointers {
+      demanded_pointers.has(place) or has_loop(shapes, SpecSet.of(layout.pointers).without(place))
+    }
+}
+
+proof fn needed_pointers_stay(
+  shapes: Map<Text, Shape>,
+  demanded_pointers: [Place],
+  first: Layout,
+  pointers: SpecSet<Place>,
+) {
+  require is_lean(shapes, demanded_pointers, first), not has_loop(shapes, pointers)
+  require every place in demanded_pointers { pointers.has(place) }
+  require every place: Place {
+    if pointers.has(place) { first.pointers.has(place) }
+  }
+
+  claim every place in first.pointers { pointers.has(place) } by {
+    if not pointers.has(place) {
+      fewer_pointers_keep_loop(shapes, SpecSet.of(first.pointers).without(place), pointers)
+    }
+  }
+}
+
 proof fn early_ranks_close_no_loop(
   shapes: Map<Text, Shape>,
   pointers: SpecSet<Place>,
@@ -166,7 +233,9 @@ proof fn usual_pointers_suffice(
   spec usual = SpecSet.of(ranking.usual_pointers.keys())
 
   require every place: Place {
-    not ranking.demanded.has(place) and not ranking.published.has(place)
+    not ranking.demanded.has(place)
+      and not ranking.published.has(place)
+      and not ranking.droppable.has(place)
   }
 
   require not has_loop(shapes, usual),
