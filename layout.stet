@@ -370,18 +370,17 @@ fn Nesting.hold_by_rank(edit self, shapes: Map<Text, Shape>, ranks: [Rank?]) -> 
     for next, edge in @edges {
       invariant @is_of(shapes) and @blocks(ranks, closers)
       invariant every held: Edge {
-        if @dag.has(held) { is_within(ranks, held.id, rank) }
+        if @dag.has(held) { is_before(ranks, held.id, rank, next) }
       }
 
       invariant every id, link in @links {
-        if is_within(ranks, id, if id < next { rank } else { rank - 1 }) {
-          @dag.has(@edges[id]) or closers.has(link.place)
-        }
+        if is_before(ranks, id, rank, next) { @dag.has(@edges[id]) or closers.has(link.place) }
       }
 
       if ranks[next] != rank { continue }
       edges = @dag.add(edge) else continue
       prove every step in edges { is_within(ranks, step.id, rank) }
+      prove follow_earlier(ranks, edges, rank)
       if rank == demanded_rank { fail :inline_loop(@loop_fields(shapes, edges)) }
       closers.add(@links[next].place)
     }

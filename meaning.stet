@@ -287,6 +287,31 @@ pub spec fn has_field(shape: Shape, place: Place) -> Bool {
   }
 }
 
+// Fields are in the order of their types, then of their cases, and then as they're written there.
+pub spec fn is_defined_before(shapes: Map<Text, Shape>, a: Place, b: Place) -> Bool {
+  if a.owner != b.owner { return type_position(shapes, a) < type_position(shapes, b) }
+  shapes.get(a.owner) is some(shape) and is_earlier_in(shape, a, b)
+}
+
+pub spec fn is_earlier_in(shape: Shape, a: Place, b: Place) -> Bool {
+  case = case_position(shape, a)
+  if case != case_position(shape, b) { return case < case_position(shape, b) }
+  field_position(fields_of(shape, case), a) < field_position(fields_of(shape, case), b)
+}
+
+pub spec fn type_position(shapes: Map<Text, Shape>, place: Place) -> Int {
+  shapes.position(place.owner) else 0
+}
+
+pub spec fn case_position(shape: Shape, place: Place) -> Int {
+  :variant(cases) = shape else return 0
+  cases.find_where(case => place.case == case.name) else 0
+}
+
+pub spec fn field_position(fields: [Field], place: Place) -> Int {
+  fields.find_where(field => field.name == place.field) else 0
+}
+
 // Whether each field stores the owner of the next inline, and the last stores the first's.
 pub spec fn is_field_loop(shapes: Map<Text, Shape>, fields: [Place]) -> Bool {
   fields.size > 0
@@ -310,7 +335,12 @@ pub spec fn Ranking.of(self, place: Place) -> Int {
   if not @usual_pointers.has(place) { 2 } else { 3 }
 }
 
-// Whether the field would close a loop with inline fields of its own rank or an earlier one.
+// Within a rank, the field that's defined first comes first.
+pub spec fn Ranking.puts_before(self, shapes: Map<Text, Shape>, a: Place, b: Place) -> Bool {
+  @of(a) < @of(b) or (@of(a) == @of(b) and is_defined_before(shapes, a, b))
+}
+
+// Whether the field would close a loop with inline fields that rank before it.
 pub spec fn closes_loop(
   shapes: Map<Text, Shape>,
   pointers: SpecSet<Place>,
@@ -319,7 +349,7 @@ pub spec fn closes_loop(
 ) -> Bool {
   any fields: List<Place> {
     is_field_loop(shapes, fields) and fields[0] == place and every i in 1..fields.size {
-      not pointers.has(fields[i]) and ranking.of(fields[i]) <= ranking.of(place)
+      not pointers.has(fields[i]) and ranking.puts_before(shapes, fields[i], place)
     }
   }
 }

@@ -34,11 +34,15 @@ pub fn Schema.pointers(self) -> Set<Place> {
 }
 
 fn all_links(shapes: Map<Text, Shape>) -> List<Link> {
+  proved require every _, shape in shapes { has_distinct_names(shape) }
   claim are_all_links(shapes, result)
+  claim are_in_order(shapes, result)
 
   var links = List<Link>()
   for owner, shape in shapes {
     invariant every link in links { stores_inline(shapes, link.place, link.target) }
+    invariant are_in_order(shapes, links)
+      and every link in links { not _rest.has(link.place.owner) }
     invariant every link: Link {
       if stores_inline(shapes, link.place, link.target) and not _rest.has(link.place.owner) {
         links.has(link)
@@ -52,6 +56,8 @@ fn all_links(shapes: Map<Text, Shape>) -> List<Link> {
 }
 
 fn shape_links(owner: Text, shape: Shape) -> List<Link> {
+  proved require has_distinct_names(shape)
+  claim are_in_order_within(shape, result)
   claim every link: Link {
     result.has(link)
       == (link.place.owner == owner and has_inline_field(shape, link.place, link.target))
@@ -60,11 +66,34 @@ fn shape_links(owner: Text, shape: Shape) -> List<Link> {
   match shape {
     :primitive(_, _) => []
     :record(fields) => field_links(owner, none, fields)
-    :variant(cases) => cases.flat_map(case => field_links(owner, case.name, case.fields))
+    :variant(cases) => {
+      var links = List<Link>()
+      for at, case in cases {
+        invariant are_in_order_within(shape, links)
+        invariant every link in links { case_position(shape, link.place) < at }
+        invariant every link: Link {
+          links.has(link)
+            == (link.place.owner == owner
+              and has_inline_field(shape, link.place, link.target)
+              and case_position(shape, link.place) < at)
+        }
+
+        links.append(field_links(owner, case.name, case.fields))
+      }
+
+      links
+    }
   }
 }
 
 fn field_links(owner: Text, case: Text?, fields: [Field]) -> List<Link> {
+  proved require are_distinct(fields.map(field => field.name))
+  claim every j in 0..result.size {
+    every i in 0..j {
+      field_position(fields, result[i].place) < field_position(fields, result[j].place)
+    }
+  }
+
   claim every link: Link {
     result.has(link)
       == (link.place.owner == owner and link.place.case == case and any field in fields {

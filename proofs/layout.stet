@@ -7,6 +7,7 @@ spec fn node_at(shapes: Map<Text, Shape>, name: Text) -> Int { shapes.position(n
 // There's an edge for each field that could hold a type directly, and the graph has no others.
 spec fn Nesting.is_of(self, shapes: Map<Text, Shape>) -> Bool {
   are_all_links(shapes, @links)
+    and are_in_order(shapes, @links)
     and @edges.size == @links.size
     and @dag.size() == shapes.size
     and (every id, edge in @edges {
@@ -37,11 +38,20 @@ spec fn is_within(ranks: [Rank?], id: Int, limit: Int) -> Bool {
   0 <= id < ranks.size and ranks[id] is some(rank) and rank <= limit
 }
 
-// The edge would close a loop with edges of the graph that are of this rank or an earlier one.
+// The link has its turn before the one at `next` would, in this rank.
+spec fn is_before(ranks: [Rank?], id: Int, rank: Int, next: Int) -> Bool {
+  is_within(ranks, id, if id < next { rank } else { rank - 1 })
+}
+
+// The edge would close a loop with edges of the graph that had their turns before it.
 spec fn is_blocked(graph: Dag, ranks: [Rank?], edge: Edge, rank: Int) -> Bool {
   any edges: List<Edge> {
-    graph.is_loop_with(edge, edges) and every step in edges { is_within(ranks, step.id, rank) }
+    graph.is_loop_with(edge, edges) and follow_earlier(ranks, edges, rank)
   }
+}
+
+spec fn follow_earlier(ranks: [Rank?], edges: [Edge], rank: Int) -> Bool {
+  every i in 1..edges.size { is_before(ranks, edges[i].id, rank, edges[0].id) }
 }
 
 // Each of the places has a link that was refused, and wasn't demanded.
@@ -238,18 +248,18 @@ proof fn closer_has_loop(
     every edges: List<Edge> {
       if link.place == place
           and nesting.dag.is_loop_with(nesting.edges[id], edges)
-          and every step in edges { is_within(ranks, step.id, ranking.of(place)) } {
+          and follow_earlier(ranks, edges, ranking.of(place)) {
         closes_loop(shapes, pointers, ranking, place)
       }
     }
   } by {
     if link.place == place
         and nesting.dag.is_loop_with(nesting.edges[id], edges)
-        and every step in edges { is_within(ranks, step.id, ranking.of(place)) } {
+        and follow_earlier(ranks, edges, ranking.of(place)) {
       fields = edges.map(edge => nesting.links[edge.id].place)
       edges_give_fields(shapes, nesting, nesting.edges[id], edges, fields)
       prove every i in 1..fields.size {
-        not pointers.has(fields[i]) and ranking.of(fields[i]) <= ranking.of(place)
+        not pointers.has(fields[i]) and ranking.puts_before(shapes, fields[i], place)
       }
     }
   }

@@ -8,6 +8,18 @@ spec fn are_all_links(shapes: Map<Text, Shape>, links: [Link]) -> Bool {
   }
 }
 
+spec fn are_in_order(shapes: Map<Text, Shape>, links: [Link]) -> Bool {
+  every j in 0..links.size {
+    every i in 0..j { is_defined_before(shapes, links[i].place, links[j].place) }
+  }
+}
+
+spec fn are_in_order_within(shape: Shape, links: [Link]) -> Bool {
+  every j in 0..links.size {
+    every i in 0..j { is_earlier_in(shape, links[i].place, links[j].place) }
+  }
+}
+
 // A field has a pointer unless it leads to a lower number in the walk's order.
 spec fn are_chosen_by(
   shapes: Map<Text, Shape>,
