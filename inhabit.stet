@@ -15,6 +15,7 @@ part proofs/finite
 part proofs/unbounded
 part proofs/pointers
 part proofs/layout
+part proofs/ranks
 part proofs/order
 
 // Definitions that have been checked: no name is repeated, and every name that's used is defined.

@@ -1,8 +1,8 @@
 // What a generator can rely on across several calls. These functions are only here to be proved.
 
 import ./inhabit {
-  Layout, LayoutProblem, Place, Ranking, Schema, Shape, closes_loop, fields_give_loop, has_loop,
-  is_field, is_field_loop, is_loop, stores_inline,
+  Layout, LayoutProblem, Place, Ranking, Schema, Shape, choices_agree, closes_loop,
+  fields_give_loop, has_loop, is_field, is_field_loop, is_loop, reason_carries_over, stores_inline,
 }
 
 // If a layout is published, the demands are kept and the schema only grows, the next layout isn't
@@ -93,6 +93,83 @@ fn is_kept(
   next.changed.first() is none
     and first.pointers.all(place => next.pointers.has(place))
     and first.inline.all(place => next.inline.has(place))
+}
+
+// `drop_spare` gives no field a pointer, and only takes away published ones that would be spare and
+// aren't demanded. It takes all of those, unless that would make a loop.
+pub fn dropping_takes_just_the_spare(
+  schema: Schema,
+  demanded_pointers: [Place],
+  demanded_inline: [Place],
+  published_pointers: [Place],
+  published_inline: [Place],
+) -> ProofOnly<Bool> fails LayoutProblem {
+  claim if succeeds { result }
+
+  off = schema.layout(demanded_pointers, demanded_inline, published_pointers, published_inline)
+  on = schema.layout(
+    demanded_pointers,
+    demanded_inline,
+    published_pointers,
+    published_inline,
+    drop_spare: true,
+  )
+
+  rest = off.pointers.filter(place => {
+    not off.spare.has(place) or not published_pointers.has(place) or demanded_pointers.has(place)
+  })
+
+  spec shapes = schema.shapes
+  spec kept = SpecSet.of(off.pointers)
+  spec left = SpecSet.of(on.pointers)
+  spec plain = Ranking {
+    demanded: Set.of(demanded_inline),
+    published: Set.of(published_inline),
+    usual_pointers: schema.pointers(),
+  }
+
+  spec ranking = Ranking { ..plain, droppable: Set.of(published_pointers) }
+  prove every place: Place {
+    if is_field(shapes, place) and not kept.has(place) { ranking.of(place) == plain.of(place) }
+  }
+
+  prove every place in off.pointers {
+    if ranking.of(place) < 4 and not demanded_pointers.has(place) {
+      closes_loop(shapes, kept, ranking, place)
+    }
+  } by {
+    reason_carries_over(shapes, kept, plain, ranking, place)
+  }
+
+  prove ranking.explains(shapes, demanded_pointers, kept)
+  prove ranking.explains(shapes, demanded_pointers, left)
+  prove every place: Place {
+    if left.has(place) { kept.has(place) }
+  } by {
+    if ranking.of(place) < 4 {
+      choices_agree(shapes, ranking, demanded_pointers, left, kept, place)
+    }
+  }
+
+  prove every place in rest { left.has(place) } by {
+    if ranking.of(place) < 4 {
+      choices_agree(shapes, ranking, demanded_pointers, kept, left, place)
+    } else if not left.has(place) and not off.spare.has(place) {
+      fewer_pointers_keep_loop(shapes, kept.without(place), left)
+    }
+  }
+
+  prove every place in on.pointers { rest.has(place) or has_loop(shapes, SpecSet.of(rest)) } by {
+    if not rest.has(place) {
+      fewer_pointers_keep_loop(shapes, left.without(place), SpecSet.of(rest))
+    }
+  }
+
+  proof_only(
+    (every place in off.inline { on.inline.has(place) })
+      and (every place in rest { on.pointers.has(place) })
+      and (has_loop(shapes, SpecSet.of(rest)) or every place in on.pointers { rest.has(place) })
+  )
 }
 
 // With four empty lists, a layout has the pointers of `pointers()`.
