@@ -111,14 +111,28 @@ fn main() {
   for place in second.changed { Console.print("breaking change: {place}") }
 
   show("from scratch", schema.layout())
+
+  // The third is a breaking release. Sum now holds two Ints, so it no longer needs its pointers.
+  flat_sum = record("Sum", [field("left", :named("Int")), field("right", :named("Int"))])
+  third = Schema.new([flat_sum, int, variant("Expr", [num, add, neg])]).layout(
+    published_pointers: second.pointers,
+    published_inline: second.inline,
+    drop_spare: true,
+  )
+
+  show("version 3", third)
+  for place in third.changed { Console.print("breaking change: {place}") }
 }
 ```
 ```text
 version 1: pointers [Sum.left, Sum.right], order Int Sum Expr
 version 2: pointers [Sum.left, Sum.right, Expr.neg.of], order Sum Int Expr
 from scratch: pointers [Expr.add.sum, Expr.neg.of], order Int Expr Sum
+version 3: pointers [Expr.neg.of], order Int Sum Expr
+breaking change: Sum.left
+breaking change: Sum.right
 ```
-If you keep your demands, and only add or reorder types, cases and fields, no published field changes. After any other edit, look at `changed` before you release.
+If you leave `drop_spare` off, keep your demands, and only add or reorder types, cases and fields, no published field changes. After any other edit, look at `changed` before you release. To get rid of pointers that are no longer needed, see [Breaking releases](#breaking-releases).
 
 `layout` takes four lists of `Place`s. Each is empty by default, and its order and repeats don't matter.
 
@@ -130,7 +144,7 @@ If you keep your demands, and only add or reorder types, cases and fields, no pu
 | `published_inline` | Were inline in that layout. Those that no longer exist are ignored. |
 
 1. A demand outranks what was published.
-2. A demanded pointer stays, and so does a published one, even if no loop needs it.
+2. A demanded pointer stays, even if no loop needs it. So does a published one, unless `drop_spare` is on.
 3. Each other field is inline, unless it would close a loop with the inline fields that rank before it. Fields demanded inline rank first, then those published inline, then those that `pointers()` leaves inline, and then the rest. Within a rank, the field that's defined first comes first.
 
 So with four empty lists, the pointers are those of `pointers()`. A `Layout` has five lists, and the first four are in the order of the definitions:
@@ -139,7 +153,7 @@ So with four empty lists, the pointers are those of `pointers()`. A `Layout` has
 |-|-|
 | `pointers` | The fields to store behind a pointer. |
 | `inline` | Every other field. |
-| `spare` | Each pointer that could be taken away, alone, without making a loop. To drop one in a breaking release, demand it inline instead. Two spare pointers may be on the same loop, so look again after each. |
+| `spare` | Each pointer that could be taken away, alone, without making a loop. Two spare pointers may be on the same loop, so that only one of them can go. |
 | `changed` | Each field that was published one way and is now the other. |
 | `order` | Every type, after all that it directly contains, as C needs. Of the types that could come next, the one that's defined first does. |
 
@@ -152,7 +166,18 @@ It fails with a `LayoutProblem`, which prints as a sentence. If there are severa
 | `:published_both_ways(place)` | A field is in both published lists, whether it exists or not. |
 | `:inline_loop(places)` | These fields are demanded inline, and form a loop. The one that's defined first comes first, and each holds the owner of the next. |
 
-Whatever the lists hold, a layout takes a second or two for 200,000 types in a chain or a chain of small loops, and no more for 2,000 types with 10,000 fields. But each field that closes a long loop costs a search of that loop, so the time is quadratic if very many do, as when every type in a long chain also holds the first.
+Whatever the lists hold, and with `drop_spare` on or off, a layout takes a second or two for 200,000 types in a chain or a chain of small loops, and no more for 2,000 types with 10,000 fields. But each field that closes a long loop costs a search of that loop, so the time is quadratic if very many do, as when every type in a long chain also holds the first, or small loops also join up into very many long ones.
+
+### Breaking releases
+A published pointer stays after the loop that needed it is gone, and costs an allocation in every value. It's listed in `spare`. When you can afford to break your users' code, drop those as version 3 does above:
+
+1. Call `layout` with your usual demands, both published lists and `drop_spare: true`. Don't leave out what was published, since that can move fields that were fine.
+2. Tell your users about the fields in `changed`.
+3. Save the new `pointers` and `inline` as usual, and leave the switch off until the next breaking release.
+
+The layout is the one that you'd get with the switch off, except that the spare published pointers become inline. A demanded pointer stays, so demand any that you want to keep. `spare` and `order` describe the new layout, and the call fails for the same reasons.
+
+If several spare pointers are on one loop, they can't all go. They're taken away in the order of the definitions, and one stays if it's needed by its turn. To choose which stays, demand it as a pointer.
 
 ## What's proved
 For every schema:
@@ -164,11 +189,13 @@ For every schema:
 - `values(n)` gives a primitive n values, and `bits(width)` gives it 2 to the power `width`.
 - With the chosen pointers, no type directly contains itself. Without any one of them, some type does.
 - A layout has every field as a pointer or inline, and never both. It meets every demand, and no type in it directly contains itself.
-- A published pointer that still exists stays, unless it's demanded inline. A field that's neither demanded nor published as a pointer gets one only if it would close a loop with inline fields of its own rank or an earlier one. With four empty lists, the fields with pointers are those of `pointers()`.
-- `spare` and `changed` have just the fields that they should, and only a demanded or published pointer is spare.
+- With `drop_spare` off, a published pointer that still exists stays, unless it's demanded inline. Any other pointer that wasn't demanded is there only because its field would close a loop with inline fields that rank before it. Within a rank, the field that's defined first comes first. With four empty lists, the fields with pointers are those of `pointers()`.
+- `spare` and `changed` have just the fields that they should, and only a demanded or published pointer is spare. With `drop_spare` on, only a demanded one is.
+- `drop_spare` never gives a pointer to a field that would be inline without it. It takes away only published pointers that would be spare and aren't demanded. It takes all of those unless that would make a loop, and then one stays only if it would close a loop even with the later ones all kept.
 - `order` has every type once, after all that it directly contains. Of the types that could come next, the one that's defined first does.
 - `layout` fails exactly when one of its four problems applies, and the one that it reports is real. A loop's fields are all demanded inline, each is listed once and holds the owner of the next, and no choice of pointers could meet those demands.
-- If a layout is published, the demands are kept, and every old field is still there with the same type, the next layout isn't refused, and no published field changes.
+- If a layout is published, the demands are kept, and every old field is still there with the same type, the next layout with `drop_spare` off isn't refused, and no published field changes.
+- If a layout made with `drop_spare` on is published, and the schema and demands are kept, the next layout isn't refused and no field changes, with the switch on or off.
 - `Schema.new` accepts definitions exactly when no name is repeated or undefined and no primitive has a count of 0. The schema then holds just those definitions, in order.
 - Every loop and recursion ends, and no index or lookup fails.
 
@@ -181,10 +208,10 @@ meaning.stet defines these terms, and proved.stet has the claims that compare ca
 - They say nothing about time, or about running out of memory or stack.
 
 ## What's only tested
-- Which pointers are chosen when several sets would do, and the order that they're listed in. Both are compared with a plain recursive walk on random schemas.
-- That within a rank, a layout favors the field that's defined first, and that the order and repeats of the four lists don't matter.
+- Which pointers `pointers()` chooses when several sets would do, and the order that they're listed in. Both are compared with a plain recursive walk on random schemas.
+- That the order and repeats of a layout's four lists don't matter.
 - That a layout lists each field once and in the order of the definitions, and that a refused loop begins with the field that's defined first.
-- That `max_bits` is 100,000 by default.
+- That `max_bits` is 100,000 by default, and `drop_spare` is off.
 - That `primitive`, `record`, `variant`, `case` and `field` build the definitions that they say.
 - Which problem `Schema.new` reports when it refuses definitions.
 - How values, counts, places and problems print.

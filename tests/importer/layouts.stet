@@ -93,7 +93,38 @@ fn layout(
   schema.layout(demanded_pointers, demanded_inline, published_pointers, published_inline)
 }
 
+fn layout_for_breaking_release(
+  schema: Schema,
+  demanded_pointers: [Place],
+  published_pointers: [Place],
+) -> Layout fails LayoutProblem {
+  claim if succeeds {
+    not inhabit.has_loop(schema.shapes, SpecSet.of(result.pointers))
+  }
+
+  claim if succeeds {
+    every place in result.spare { demanded_pointers.has(place) }
+  }
+
+  spec ranking = inhabit.Ranking {
+    demanded: Set.of<Place>([]),
+    published: Set.of<Place>([]),
+    usual_pointers: schema.pointers(),
+    droppable: Set.of(published_pointers),
+  }
+
+  claim if succeeds {
+    every place in result.pointers {
+      demanded_pointers.has(place)
+        or inhabit.closes_loop(schema.shapes, SpecSet.of(result.pointers), ranking, place)
+    }
+  }
+
+  schema.layout(demanded_pointers, [], published_pointers, [], drop_spare: true)
+}
+
 fn main() {
   schema = Schema.new([inhabit.record("Node", [inhabit.field("next", :option(:named("Node")))])])
   Console.print("{layout(schema, [], [], [], []).pointers}")
+  Console.print("{layout_for_breaking_release(schema, [], []).pointers}")
 }
