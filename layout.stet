@@ -292,7 +292,6 @@ fn Nesting.new(shapes: Map<Text, Shape>) -> Nesting {
 
   links = all_links(shapes)
   proof links_are_defined(shapes)
-  proof targets_are_unique(shapes)
   edges = List.filled_by(links.size, id => {
     Edge { id, from: node_of(shapes, links[id].place.owner), to: node_of(shapes, links[id].target) }
   })

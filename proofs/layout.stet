@@ -296,8 +296,6 @@ proof fn edges_need_pointer(
   require nesting.dag.is_loop_with(first, edges), edges.size <= Size.max_items()
   claim has_loop(shapes, pointers.without(nesting.links[first.id].place))
 
-  prove every edge in edges { nesting.knows(edge) }
-
   fields = edges.map(edge => nesting.links[edge.id].place)
   edges_give_fields(shapes, nesting, first, edges, fields)  // So the fields are a loop too.
   fields_give_loop(shapes, pointers.without(nesting.links[first.id].place), fields)

@@ -71,10 +71,4 @@ internal proof fn reason_carries_over(
   }
 
   claim closes_loop(shapes, pointers, on, place)
-
-  prove every fields: List<Place> {
-    if is_field_loop(shapes, fields) {
-      every i in 1..fields.size { is_field(shapes, fields[i]) }
-    }
-  }
 }
