@@ -180,30 +180,49 @@ The layout is the one that you'd get with the switch off, except that the spare 
 If several spare pointers are on one loop, they can't all go. They're taken away in the order of the definitions, and one stays if it's needed by its turn. To choose which stays, demand it as a pointer.
 
 ## What's proved
-For every schema:
-- Every example is a value of its type, no value of that type has fewer nodes, and `nodes` is right.
-- If several cases of a variant are equally small, the variant's example uses the first.
+These hold for every schema.
+
+**Definitions**
+- `Schema.new` accepts definitions exactly when every type that's used is defined, nothing is defined twice, and no primitive has a count of 0. The schema then holds just those definitions, in order.
+- `values(n)` gives a primitive n values, and `bits(width)` gives it 2 to the power `width`.
+
+**Counts and examples**
+- There's one count for each definition, in the order of the definitions.
 - A type is counted as `:empty`, and has no example, exactly when it has no finite value.
 - A type that's counted as `:finite(n)` has exactly n values, and n fits in `max_bits`. One that's `:finite_but_huge` has finitely many, and their number doesn't fit. One that's `:unbounded` has infinitely many.
-- There's one count for each definition, in the order of the definitions.
-- `values(n)` gives a primitive n values, and `bits(width)` gives it 2 to the power `width`.
-- With the chosen pointers, no type directly contains itself. Without any one of them, some type does.
+- Every example is a value of its type, no value of that type has fewer nodes, and `nodes` is right.
+- If several cases of a variant are equally small, the variant's example uses the first.
+
+**Pointers and layouts**
+- With the pointers from `pointers()`, no type directly contains itself. Without any one of them, some type does.
 - A layout has every field as a pointer or inline, and never both. It meets every demand, and no type in it directly contains itself.
-- With `drop_spare` off, a published pointer that still exists stays, unless it's demanded inline. Any other pointer that wasn't demanded is there only because its field would close a loop with inline fields that rank before it. Within a rank, the field that's defined first comes first. With four empty lists, the fields with pointers are those of `pointers()`.
-- `spare` and `changed` have just the fields that they should, and only a demanded or published pointer is spare. With `drop_spare` on, only a demanded one is.
-- `drop_spare` never gives a pointer to a field that would be inline without it. It takes away only published pointers that would be spare and aren't demanded. It takes all of those unless that would make a loop, and then one stays only if it would close a loop even with the later ones all kept.
+- With four empty lists, its pointers are those of `pointers()`.
+- With `drop_spare` off, a published pointer stays, unless its field is gone or is demanded inline.
+- A pointer that was neither demanded nor published is there only because its field would close a loop with the inline fields that rank before it. [Layouts](#layouts) gives the ranks.
+- `spare` has just the pointers that could each be taken away, alone, without making a loop. Only a demanded or published pointer is spare.
+- `changed` has just the fields that were published one way and are now the other.
 - `order` has every type once, after all that it directly contains. Of the types that could come next, the one that's defined first does.
-- `layout` fails exactly when one of its four problems applies, and the one that it reports is real. A loop's fields are all demanded inline, each is listed once and holds the owner of the next, and no choice of pointers could meet those demands.
-- If a layout is published, the demands are kept, and every old field is still there with the same type, the next layout with `drop_spare` off isn't refused, and no published field changes.
-- If a layout made with `drop_spare` on is published, and the schema and demands are kept, the next layout isn't refused and no field changes, with the switch on or off.
-- `Schema.new` accepts definitions exactly when no name is repeated or undefined and no primitive has a count of 0. The schema then holds just those definitions, in order.
-- Every loop and recursion ends, and no index or lookup fails.
+- `layout` fails exactly when one of its four problems applies, and the one that it reports is real.
+- If it reports a loop, no choice of pointers could meet the demands. The loop's fields are all demanded inline, and each is listed once and holds the owner of the next.
+
+**`drop_spare`**
+- It never gives a pointer to a field that would be inline without it.
+- It takes away only published pointers that would be spare and aren't demanded.
+- If those can all go without making a loop, they all do. Otherwise they go in the order of the definitions, and one stays only if it's needed by its turn.
+- With it on, only a demanded pointer can be spare.
+
+**From one release to the next**, if you keep your demands, and pass back all of the last layout's `pointers` and `inline`:
+- If every old field is still there with the same type, and `drop_spare` is off, the next layout isn't refused, and no published field changes.
+- If the last layout was made with `drop_spare` on, and the schema is the same, the next layout isn't refused, and no field changes, with the switch on or off.
+
+Every call into the package ends, and no index or lookup in it fails.
 
 meaning.stet defines these terms, and proved.stet has the claims that compare calls. The proofs are of the algorithms themselves, and no answer is checked at run time.
 
 ### Where the proofs stop
 - They take your word for a primitive's range, and that its example is one of its values.
 - A count treats two values as different if any case, option, list or primitive in them differs, so `none` and `some(none)` are two. A list can be any length, whatever memory could hold.
+- They take your word for what was published. Saving and loading those lists is up to you, and a field that's missing from them counts as new. So does a field that you rename, or whose owner or case you rename. It can then change without being listed in `changed`.
 - They rely on the claims of Stet's own libraries, such as `big` for the arithmetic.
 - They say nothing about time, or about running out of memory or stack.
 
