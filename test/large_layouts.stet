@@ -1,55 +1,11 @@
 // Lays out the largest schemas that NOTES.md promises, each within its five seconds.
 
-import inhabit { Layout, Place, Schema, field, record }
+import inhabit { Place }
 import random
 import tasks
 
-const long = 200_000
-const five_seconds = tasks.Limits { cpu: :total(5s) }
-
-// Each type's fields, as the numbers of the types that they hold.
-type Graph = List<List<Int>>
-type Order = forward | backward | shuffled
-
-fn check(holds: Bool, what: Str) {
-  if not holds { panic("wrong {what}") }
-}
-
-// Leaves out the fields that would lead past either end.
-fn graph_of(size: Size, targets: fn(Int) -> List<Int>) -> Graph {
-  List.filled_by(size, at => targets(at).filter(target => 0 <= target < size))
-}
-
-fn schema_of(graph: Graph, order: Order, edit rng: random.Rng) -> Schema {
-  var definitions = List.filled_by(graph.size, at => {
-    record("T{at}", List.filled_by(graph[at].size, n => field("f{n}", :named("T{graph[at][n]}"))))
-  })
-
-  match order {
-    :forward => {}
-    :backward => definitions.reverse()
-    :shuffled => rng.shuffle(edit definitions)
-  }
-
-  Schema.new(definitions)
-}
-
-fn place(owner: Int, number: Int) -> Place {
-  Place { owner: "T{owner}", case: none, field: "f{number}" }
-}
-
-fn check_order(graph: Graph, layout: Layout, what: Str) {
-  order = Set.of(layout.order)
-  pointers = Set.of(layout.pointers)
-  check(order.size == graph.size, "number of types in {what}")
-  for owner, targets in graph {
-    for number, target in targets {
-      is_earlier = order.position("T{target}") is some(inner)
-        and order.position("T{owner}") is some(outer)
-        and inner < outer
-      check(is_earlier or pointers.has(place(owner, number)), "order of {what}")
-    }
-  }
+import ./support/graphs {
+  Graph, Order, check, check_order, five_seconds, graph_of, long, place, schema_of,
 }
 
 // Tries empty lists, and then lists that have nothing to do with the order of the definitions.
