@@ -1,0 +1,94 @@
+// Lays out particular schemas that are hard to do quickly, and checks the whole answer.
+
+import inhabit { Definition, Field, Place, Schema, field, record }
+import tasks
+
+import ./support/graphs { check, five_seconds }
+
+fn option(name: Str, type: Str) -> Field { field(name, :option(:named(type))) }
+fn place(owner: Str, name: Str) -> Place { Place { owner, case: none, field: name } }
+
+// One record of a chain of `size`. All but the last have a `next` before their other fields.
+fn link(letter: Str, at: Int, size: Size, fields: [Field]) -> Definition {
+  next: List<Field> = if at + 1 < size { [option("next", "{letter}{at + 1}")] } else { [] }
+  record("{letter}{at}", next + fields)
+}
+
+fn loops_of_four() {
+  size = 50_000
+  schema = Schema.new(
+    List.filled_by(size, at => link("A", at, size, [option("b", "B{at}")]))
+      + List.filled_by(size, at => record("B{at}", [option("c", "C{at}")]))
+      + List.filled_by(size, at => record("C{at}", [option("d", "D{at}")]))
+      + List.filled_by(size, at => link("D", at, size, [option("a", "A{at}")]))
+  )
+
+  layout = tasks.isolated(limits: five_seconds, () => schema.layout())
+  check(layout.pointers == List.filled_by(size, at => place("D{at}", "a")), "pointers of fours")
+  check(layout.spare.is_empty() and layout.changed.is_empty(), "spare or changed fields of fours")
+
+  var order = List<Text>()
+  for at in reverse 0..size { order.append(["D{at}", "C{at}", "B{at}", "A{at}"]) }
+  check(layout.order == order, "order of fours")
+
+  for drop_spare in [false, true] {
+    next = tasks.isolated(limits: five_seconds, () => {
+      schema.layout([], [], layout.pointers, layout.inline, drop_spare)
+    })
+
+    check(next == layout, "next layout of fours")
+  }
+}
+
+fn loops_of_five() {
+  size = 40_000
+  var definitions = List<Definition>()
+  for at in 0..size {
+    back = size - 1 - at
+    definitions.append([
+      record("A{at}", [option("b", "B{at}")]),
+      link("B", back, size, [option("c", "C{back}")]),
+      record("D{at}", [option("e", "E{at}")]),
+      record("C{at}", [option("d", "D{at}")]),
+      link("E", at, size, [option("a", "A{at}")]),
+    ])
+  }
+
+  schema = Schema.new(definitions)
+  layout = tasks.isolated(limits: five_seconds, () => schema.layout())
+  pointers =
+    List.filled_by(size, at => if at == 0 { place("E0", "a") } else { place("A{at}", "b") })
+  check(layout.pointers == pointers, "pointers of fives")
+  check(layout.spare.is_empty() and layout.changed.is_empty(), "spare or changed fields of fives")
+}
+
+fn crossed_chains() {
+  size = 50_000
+  var definitions = List<Definition>(), across = List<Place>()
+  for at in 0..size {
+    for (letter, next) in [("A", "B"), ("B", "C"), ("C", "D")] {
+      definitions.push(link(letter, at, size, [option("across", "{next}{size - 1 - at}")]))
+      across.push(place("{letter}{at}", "across"))
+    }
+
+    definitions.push(link("D", at, size, []))
+  }
+
+  schema = Schema.new(definitions)
+  kept = tasks.isolated(limits: five_seconds, () => schema.layout(published_pointers: across))
+  check(kept.pointers == across and kept.spare == across, "pointers of crossed chains")
+  check(kept.changed.is_empty(), "changed fields of crossed chains")
+
+  dropped = tasks.isolated(limits: five_seconds, () => {
+    schema.layout(published_pointers: across, drop_spare: true)
+  })
+
+  check(dropped.pointers.is_empty() and dropped.spare.is_empty(), "pointers left on crossed chains")
+  check(dropped.changed == across, "dropped pointers of crossed chains")
+}
+
+fn main() {
+  loops_of_four()
+  loops_of_five()
+  crossed_chains()
+}
