@@ -1,3 +1,4 @@
+import crc
 import inhabit {
   Definition, Layout, LayoutProblem, Place, Schema, bits, case, field, primitive, record, variant,
 }
@@ -237,6 +238,28 @@ test "a loop is listed from its first field, in the order that they hold each ot
   expect refusal(schema, inline: "D.f0 C.f0 B.f0 A.f0 Outside.f0")
     == :inline_loop(places("A.f0 D.f0 C.f0 B.f0"))
   expect refusal(schema, inline: "C.f1 C.f1") == :inline_loop(places("C.f1"))
+}
+
+// The checksum is of what was first released. No rule picks these loops, but users have seen them.
+test "if a field closes several loops, the one that's reported stays the same" {
+  var rng = random.new(1), checksum = u32(0)
+  for _ in 0..200 {
+    // Most fields lead a little way on, so that the few which lead back close many loops.
+    var demanded = List<Place>()
+    var definitions = List.filled_by(40, at => record("T{at}", List.filled_by(3, number => {
+      demanded.push(place("T{at}.f{number}"))
+      target = if rng.below(50) == 0 { rng.below(at + 1) } else { at + 1 + rng.below(4) }
+      field("f{number}", :named(if target < 40 { "T{target}" } else { "Int" }))
+    })))
+
+    rng.shuffle(edit definitions)
+    _ = Schema.new(definitions + [int()]).layout(demanded_inline: demanded) catch problem {
+      checksum = crc.crc32(checksum, "{problem}")
+      continue
+    }
+  }
+
+  expect checksum == 1_275_822_646
 }
 
 test "places that print alike are told apart" {
