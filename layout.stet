@@ -3,7 +3,8 @@
 
 part of inhabit
 
-import ./dag { Dag, Edge }
+import ./dag { Dag }
+import ./leveled { Edge }
 
 // The lists of fields are in the order of the definitions.
 pub data Layout {
