@@ -1,51 +1,108 @@
 // A graph of numbered nodes that's built an edge at a time, and refuses any edge that would close a
 // loop.
+//
+// It's told at the start which edges may come, and groups the nodes that those would let reach each
+// other. A loop stays inside one group, so only the edges inside groups are searched. If the groups
+// are small, then so is every search, however the groups are joined.
 
 part proofs/dag
 
+import graph
+
 import ./leveled { Edge, Leveled, horizon }
 
-pub type Dag { outgoing: List<List<Edge>>, searched: Leveled }
-  claim @searched.size() == @outgoing.size
-  claim every node, edges in @outgoing {
-    every edge in edges { edge.from == node and @searched.has(edge) }
-  }
+// An edge from one group to another leads to a lower group.
+pub type Dag { groups: List<u32>, outgoing: List<List<Edge>>, searched: Leveled }
+  claim @groups.size == @outgoing.size and @searched.size() == @outgoing.size
 
-  claim every edge: Edge {
-    if @searched.has(edge) { @outgoing[edge.from].has(edge) }
-  }
+// How many steps `loop_closed_by` may spend on searching without groups: a second or two.
+const max_steps = 8_000_000
 
 // A node that isn't listed yet, though the ends of its first `checked` edges are.
 type Pending { node: Size, checked: Size = 0 }
 
-pub fn Dag.new(node_count: Size) -> Dag {
+// Makes a graph with no edges, which can later be offered any of those that are expected.
+pub fn Dag.new(node_count: Size, expected: [Edge]) -> Dag {
+  proved require every edge in expected { edge.from < node_count and edge.to < node_count }
   claim result.size() == node_count and every edge: Edge { not result.has(edge) }
+  claim every edge in expected { result.expects(edge) }
 
-  Dag { outgoing: List.filled(node_count, List<Edge>()), searched: Leveled.new(node_count) }
+  Dag {
+    groups: groups_of(node_count, expected),
+    outgoing: List.filled(node_count, List<Edge>()),
+    searched: Leveled.new(node_count),
+  }
 }
 
-// Adds the edge, unless it would close a loop. Then it returns that loop, beginning with the edge.
-pub fn Dag.add(edit self, edge: Edge) -> List<Edge>? {
-  proved require @fits(edge)
-  claim @size() == (old self).size()
-  claim every other: Edge {
-    @has(other) == ((old self).has(other) or (other == edge and result is none))
+fn groups_of(node_count: Size, edges: [Edge]) -> List<u32> {
+  proved require every edge in edges { edge.from < node_count and edge.to < node_count }
+  claim result.size == node_count and every edge in edges { result[edge.from] >= result[edge.to] }
+
+  // The library's components aren't proved, and it has none for over 2^30 nodes or edges. One group
+  // is always right, and only slower.
+  pairs: List<(Int, Int)> = edges.map(edge => (edge.from, edge.to))
+  if graph.Graph.from_edges(node_count, pairs) is some(whole) {
+    groups = whole.strongly_connected_components().labels
+    if edges.all(edge => groups[edge.from] >= groups[edge.to]) { return groups }
   }
 
-  claim if result is some(edges) { @is_loop_with(edge, edges) }
+  List.filled(node_count, u32(0))
+}
 
-  if @searched.add(edge) is some(edges) { return edges }
+// Adds the edge, unless it would close a loop. Returns whether it did add it.
+pub fn Dag.add(edit self, edge: Edge) -> Bool {
+  proved require @expects(edge)
+  claim @has_same_groups(old self)
+  claim every other: Edge {
+    @has(other) == ((old self).has(other) or (other == edge and result))
+  }
+
+  claim result or @blocks(edge)
+
+  if @is_inside_group(edge) and @searched.add(edge) is not none { return false }
   @outgoing[edge.from].push(edge)
-  none
+  true
 }
 
 // Answers as `add` would, but only moves the levels to suit the edge.
-pub fn Dag.make_way(edit self, edge: Edge) -> List<Edge>? {
-  proved require @fits(edge)
-  claim @has_same_edges(old self)
-  claim if result is some(edges) { @is_loop_with(edge, edges) } else { @rises(edge) }
+pub fn Dag.make_way(edit self, edge: Edge) -> Bool {
+  proved require @expects(edge)
+  claim @has_same_groups(old self) and @has_same_edges(old self)
+  claim if result { @rises(edge) } else { @blocks(edge) }
 
-  @searched.make_way(edge)
+  not @is_inside_group(edge) or @searched.make_way(edge) is none
+}
+
+fn Dag.is_inside_group(self, edge: Edge) -> Bool {
+  proved require @fits(edge)
+
+  @groups[edge.from] == @groups[edge.to]
+}
+
+// Returns a loop that a refused edge would close, beginning with the edge.
+//
+// Which of several loops a search finds depends on every edge that it was given before. Users see
+// this one, and it mustn't change between releases. So it's the one that's found with no groups,
+// unless that takes too long.
+pub fn Dag.loop_closed_by(self, edge: Edge) -> List<Edge> {
+  proved require @expects(edge), @blocks(edge)
+  claim @is_loop_with(edge, result)
+
+  var search = @without_groups() else @searched
+  search.make_way(edge) else never
+}
+
+// Gives all the edges to a new search, or returns none if that takes more than `max_steps`.
+fn Dag.without_groups(self) -> Leveled? {
+  var whole = Leveled.new(@outgoing.size)
+  for edges in @outgoing {
+    for edge in edges {
+      _ = whole.add(edge)
+      if whole.steps > max_steps { return none }
+    }
+  }
+
+  whole
 }
 
 // Lists every node after all that its edges lead to. Of those that could come next, the lowest
@@ -146,7 +203,16 @@ pub spec fn Dag.has_same_edges(self, other: Dag) -> Bool { identical(@outgoing, 
 
 pub spec fn Dag.fits(self, edge: Edge) -> Bool { edge.from < @size() and edge.to < @size() }
 
-pub spec fn Dag.level(self, node: Int) -> Int { @searched.level(node) }
+pub spec fn Dag.has_same_groups(self, other: Dag) -> Bool { identical(@groups, other.groups) }
+
+pub spec fn Dag.expects(self, edge: Edge) -> Bool {
+  @fits(edge) and @groups[edge.from] >= @groups[edge.to]
+}
+
+// The groups are so far apart that a node's level in its group can't make up for it.
+pub spec fn Dag.level(self, node: Int) -> Int {
+  @searched.level(node) - 4 * horizon * (@groups.get(node) else 0)
+}
 
 // Every edge of the graph does, and edges that do can't form a loop.
 pub spec fn Dag.rises(self, edge: Edge) -> Bool { @level(edge.from) < @level(edge.to) }
@@ -157,6 +223,10 @@ pub spec fn Dag.is_loop_with(self, first: Edge, edges: [Edge]) -> Bool {
     and edges[0] == first
     and edges[edges.size - 1].to == first.from
     and every i in 1..edges.size { @has(edges[i]) and edges[i - 1].to == edges[i].from }
+}
+
+pub spec fn Dag.blocks(self, edge: Edge) -> Bool {
+  any edges: List<Edge> { @is_loop_with(edge, edges) }
 }
 
 pub spec fn Dag.could_come_next(self, listed: [Size], node: Int) -> Bool {

@@ -297,7 +297,7 @@ fn Nesting.new(shapes: Map<Text, Shape>) -> Nesting {
     Edge { id, from: node_of(shapes, links[id].place.owner), to: node_of(shapes, links[id].target) }
   })
 
-  Nesting { links, edges, dag: Dag.new(shapes.size) }
+  Nesting { links, edges, dag: Dag.new(shapes.size, edges) }
 }
 
 fn node_of(shapes: Map<Text, Shape>, name: Text) -> Size {
@@ -377,11 +377,11 @@ fn Nesting.hold_by_rank(edit self, shapes: Map<Text, Shape>, ranks: [Rank?]) -> 
         if is_before(ranks, id, rank, next) { @dag.has(@edges[id]) or closers.has(link.place) }
       }
 
-      if ranks[next] != rank { continue }
-      edges = @dag.add(edge) else continue
-      prove every step in edges { is_within(ranks, step.id, rank) }
-      prove follow_earlier(ranks, edges, rank)
-      if rank == demanded_rank { fail :inline_loop(@loop_fields(shapes, edges)) }
+      if ranks[next] != rank or @dag.add(edge) { continue }
+      if rank == demanded_rank {
+        fail :inline_loop(@loop_fields(shapes, @dag.loop_closed_by(edge)))
+      }
+
       closers.add(@links[next].place)
     }
   }
@@ -414,11 +414,10 @@ fn Nesting.needed_among(
     }
 
     if not pointers.has(link.place) or known.has(link.place) { continue }
-    if @dag.make_way(@edges[id]) is some(edges) {
-      proof edges_need_pointer(shapes, self, chosen, @edges[id], edges)
-      known.add(link.place)
-    } else {
+    if @dag.make_way(@edges[id]) {
       proof rising_has_no_loop(shapes, self, chosen.without(link.place))
+    } else {
+      known.add(link.place)
     }
   }
 

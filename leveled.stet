@@ -14,7 +14,12 @@ part proofs/leveled
 // The id is the caller's, to tell apart edges that join the same nodes.
 pub data Edge { id: Size, from: Size, to: Size }
 
-pub type Leveled { levels: List<Level>, outgoing: List<List<Edge>>, incoming: List<List<Edge>> }
+pub type Leveled {
+  levels: List<Level>,
+  outgoing: List<List<Edge>>,
+  incoming: List<List<Edge>>,
+  pub readonly steps: Int = 0,  // The edges that have been followed to make way for others.
+}
   claim @outgoing.size == @levels.size and @incoming.size == @levels.size
   claim every node, edges in @outgoing {
     every edge in edges {
@@ -97,6 +102,8 @@ pub fn Leveled.make_way(edit self, edge: Edge) -> List<Edge>? {
     if spacing > moved or (ahead.frontier.is_empty() and behind.frontier.is_empty()) {
       @push_on(ahead, spacing)
       @push_on(behind, spacing)
+      @steps += ahead.edges_followed
+      @steps += behind.edges_followed
       return none
     }
 

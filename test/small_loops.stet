@@ -144,18 +144,20 @@ fn stacked_chains(has_loop: Bool, edit rng: random.Rng) {
   count = 630
   length = 315
   first_end = count * length
-  graph = graph_of(first_end + count + 1, at => {
-    if at == first_end + count {
-      return if has_loop { [at] } else { [] }
-    }
 
-    if at < first_end {
-      return [if (at + 1) % length > 0 { at + 1 } else { first_end + at / length }]
-    }
+  // The ends are defined last and in turn, and the other types in any order.
+  var types = List.filled_by(first_end, at => at)
+  rng.shuffle(edit types)
+  var graph = List.filled(first_end, List<Int>())
+  for at, owner in types {
+    graph[owner] = [if (at + 1) % length > 0 { types[at + 1] } else { first_end + at / length }]
+  }
 
-    chain = at - first_end
-    List.filled_by(chain, earlier => earlier * length)
-  })
+  for chain in 0..count {
+    graph.push(List.filled_by(chain, earlier => types[earlier * length]))
+  }
+
+  if has_loop { graph.push([graph.size]) }
 
   what = "the stacked chains"
   check(is_refused(what, graph, edit rng, (_, _) => :demanded_inline) == has_loop, what)
