@@ -3,7 +3,8 @@
 //
 // It's told at the start which edges may come, and groups the nodes that those would let reach each
 // other. A loop stays inside one group, so only the edges inside groups are searched. If the groups
-// are small, then so is every search, however the groups are joined.
+// are small, then so is every search, however the groups are joined. Edges with the same two ends
+// get the same answer, so the search only holds one of them, and never finds their loop twice.
 
 part proofs/dag
 
@@ -12,8 +13,16 @@ import graph
 import ./leveled { Edge, Leveled, horizon }
 
 // An edge from one group to another leads to a lower group.
-pub type Dag { groups: List<u32>, outgoing: List<List<Edge>>, searched: Leveled }
+pub type Dag {
+  groups: List<u32>,
+  outgoing: List<List<Edge>>,
+  searched: Leveled,
+  joined: Set<Ends> = Set(),  // The ends of the edges in `searched`.
+  refused: Set<Ends> = Set(),
+}
   claim @groups.size == @outgoing.size and @searched.size() == @outgoing.size
+
+type Ends = (Size, Size)
 
 // How many steps `loop_closed_by` may spend on searching without groups: a second or two.
 const max_steps = 8_000_000
@@ -59,7 +68,8 @@ pub fn Dag.add(edit self, edge: Edge) -> Bool {
 
   claim result or @blocks(edge)
 
-  if @is_inside_group(edge) and @searched.add(edge) is not none { return false }
+  if not @make_way(edge) { return false }
+  if @is_inside_group(edge) and @joined.add((edge.from, edge.to)) { @searched.hold(edge) }
   @outgoing[edge.from].push(edge)
   true
 }
@@ -70,7 +80,11 @@ pub fn Dag.make_way(edit self, edge: Edge) -> Bool {
   claim @has_same_groups(old self) and @has_same_edges(old self)
   claim if result { @rises(edge) } else { @blocks(edge) }
 
-  not @is_inside_group(edge) or @searched.make_way(edge) is none
+  if not @is_inside_group(edge) { return true }
+  if @refused.has((edge.from, edge.to)) { return false }
+  if @searched.make_way(edge) is none { return true }
+  @refused.add((edge.from, edge.to))
+  false
 }
 
 fn Dag.is_inside_group(self, edge: Edge) -> Bool {

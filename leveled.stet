@@ -70,9 +70,18 @@ pub fn Leveled.add(edit self, edge: Edge) -> List<Edge>? {
   claim if result is some(edges) { @is_loop_with(edge, edges) }
 
   if @make_way(edge) is some(edges) { return edges }
+  @hold(edge)
+  none
+}
+
+// Adds an edge that the levels already suit.
+pub fn Leveled.hold(edit self, edge: Edge) {
+  proved require @fits(edge), @rises(edge)
+  claim @size() == (old self).size()
+  claim every other: Edge { @has(other) == ((old self).has(other) or other == edge) }
+
   @outgoing[edge.from].push(edge)
   @incoming[edge.to].push(edge)
-  none
 }
 
 // Answers as `add` would, but only moves the levels to suit the edge.
