@@ -1,9 +1,10 @@
 // Lays out particular schemas that are hard to do quickly, and checks the whole answer.
 
 import inhabit { Definition, Field, Place, Schema, field, record }
+import random
 import tasks
 
-import ./support/graphs { check, five_seconds }
+import ./support/graphs { check, five_seconds, long }
 
 fn option(name: Str, type: Str) -> Field { field(name, :option(:named(type))) }
 fn place(owner: Str, name: Str) -> Place { Place { owner, case: none, field: name } }
@@ -87,8 +88,29 @@ fn crossed_chains() {
   check(dropped.changed == across, "dropped pointers of crossed chains")
 }
 
+fn long_loops() {
+  schema = Schema.new(List.filled_by(long, at => link("T", at, long, [option("first", "T0")])))
+  layout = tasks.isolated(limits: five_seconds, () => schema.layout())
+  check(layout.pointers == List.filled_by(long, at => place("T{at}", "first")), "pointers of loops")
+  check(layout.spare.is_empty() and layout.changed.is_empty(), "spare or changed fields of loops")
+  check(layout.order == List.filled_by(long, at => "T{long - 1 - at}"), "order of loops")
+}
+
+fn random_pairs() {
+  var rng = random.new(1)
+  schema = Schema.new(List.filled_by(long, at => {
+    record("T{at}", [option("a", "T{rng.below(long)}"), option("b", "T{rng.below(long)}")])
+  }))
+
+  layout = tasks.isolated(limits: five_seconds, () => schema.layout())
+  check(layout.pointers == schema.pointers().keys(), "pointers of random pairs")
+  check(layout.spare.is_empty() and layout.changed.is_empty(), "spare or changed fields of pairs")
+}
+
 fn main() {
   loops_of_four()
   loops_of_five()
   crossed_chains()
+  long_loops()
+  random_pairs()
 }
