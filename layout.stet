@@ -162,8 +162,16 @@ pub fn Schema.layout(
 
   wishes.check(places)
 
-  var nesting = Nesting.new(@shapes)
-  choice = nesting.choose(@shapes, places, wishes, @pointers())
+  // With no wishes, the usual pointers are the answer, so their loops needn't be searched for.
+  usual = @pointers()
+  var nesting = Nesting.new(@shapes, left_out: if wishes.is_empty() { usual } else { Set() })
+  choice = if wishes.is_empty() {
+    nesting.hold_all_but(@shapes, usual)
+    Choice { pointers: usual, closers: usual }
+  } else {
+    nesting.choose(@shapes, places, wishes, usual)
+  }
+
   needed = nesting.needed_among(@shapes, choice.pointers, choice.closers)
   Layout.of(places, wishes, choice.pointers, needed, nesting.order(@shapes, choice.pointers))
 }
@@ -263,6 +271,13 @@ fn Wishes.check(self, places: [Place]) fails LayoutProblem {
   }
 }
 
+fn Wishes.is_empty(self) -> Bool {
+  @demanded_pointers.is_empty()
+    and @demanded_inline.is_empty()
+    and @published_pointers.is_empty()
+    and @published_inline.is_empty()
+}
+
 // Whether the field has a pointer even if no loop needs it.
 fn Wishes.keeps_pointer(self, place: Place) -> Bool {
   @demanded_pointers.has(place)
@@ -287,9 +302,11 @@ fn Wishes.is_change(self, place: Place, has_pointer: Bool) -> Bool {
 // position in the schema, and an edge's id is its position in `links` and `edges`.
 type Nesting { links: List<Link>, edges: List<Edge>, dag: Dag }
 
-fn Nesting.new(shapes: Map<Text, Shape>) -> Nesting {
+// The fields that are left out can never be offered to the graph.
+fn Nesting.new(shapes: Map<Text, Shape>, left_out: Set<Place>) -> Nesting {
   proved require every _, shape in shapes { has_distinct_names(shape) and uses_only(shape, shapes) }
   claim result.is_of(shapes) and every edge: Edge { not result.dag.has(edge) }
+  claim result.expects_all_but(left_out)
 
   links = all_links(shapes)
   proof links_are_defined(shapes)
@@ -297,7 +314,8 @@ fn Nesting.new(shapes: Map<Text, Shape>) -> Nesting {
     Edge { id, from: node_of(shapes, links[id].place.owner), to: node_of(shapes, links[id].target) }
   })
 
-  Nesting { links, edges, dag: Dag.new(shapes.size, edges) }
+  expected = edges.filter(edge => not left_out.has(links[edge.id].place))
+  Nesting { links, edges, dag: Dag.new(shapes.size, expected) }
 }
 
 fn node_of(shapes: Map<Text, Shape>, name: Text) -> Size {
@@ -387,6 +405,18 @@ fn Nesting.hold_by_rank(edit self, shapes: Map<Text, Shape>, ranks: [Rank?]) -> 
   }
 
   closers
+}
+
+// Adds each link that has no pointer to the graph.
+fn Nesting.hold_all_but(edit self, shapes: Map<Text, Shape>, pointers: Set<Place>) {
+  spec chosen = SpecSet.of(pointers.keys())
+  proved require @is_of(shapes), @expects_all_but(pointers), not has_loop(shapes, chosen)
+  proved require every edge: Edge { not @dag.has(edge) }
+  claim @is_of(shapes) and @follows(chosen)
+
+  for id, link in @links {
+    if not pointers.has(link.place) { _ = @dag.add(@edges[id]) }
+  }
 }
 
 // Returns the pointers that can't be taken away, given some that are already known to be.

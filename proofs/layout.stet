@@ -28,6 +28,11 @@ spec fn Nesting.knows(self, edge: Edge) -> Bool {
   edge.id < @edges.size and @edges[edge.id] == edge
 }
 
+spec fn Nesting.expects_all_but(self, left_out: Set<Place>) -> Bool {
+  @edges.size == @links.size
+    and every id, link in @links { left_out.has(link.place) or @dag.expects(@edges[id]) }
+}
+
 // The graph has the edges of just the fields that have no pointer.
 spec fn Nesting.follows(self, pointers: SpecSet<Place>) -> Bool {
   @edges.size == @links.size
