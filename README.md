@@ -62,6 +62,7 @@ The first three take about linear time, apart from arithmetic on large numbers, 
 - A count that takes more than 100,000 bits is `:finite_but_huge`. To change that, call `counts(max_bits: n)`.
 - A primitive's range is kept in full, whatever `max_bits` is, so `bits(width)` takes `width` bits of memory.
 - A smallest value can double in size with each definition. Examples share their parts, so they're still cheap to build, but look at `nodes` before you print, compare or walk all of one. `value.abridged(max_nodes)` prints just the start.
+- You can compare examples of up to 200,000 nodes with `==`. It takes stack for each level, so a deeper example can stop your program with "The recursion is too deep". Building and printing have no such limit.
 - `nodes` is exact and has no limit, so `examples()` takes 2.5 GB for 200,000 definitions that each double the last. `counts()` and `pointers()` don't pay for that.
 
 ## Layouts

@@ -32,6 +32,18 @@ fn long_chain() {
   check(schema.pointers().is_empty(), "pointers of a chain")
 }
 
+// `==` takes stack for each level, and a chain is as deep as that many nodes can be.
+fn deepest_comparison(link: fn(Str, Field) -> Definition) {
+  links = List.filled_by(size - 1, at => link("T{at}", field("next", :named("T{at + 1}"))))
+  [first, same, other] = ["0", "0", "1"].map(spelling => {
+    Schema.new(copy links + [primitive("T{size - 1}", values(2), spelling)]).examples()["T0"]
+  }) else never
+
+  check(first.nodes == nat(size), "size of a compared chain")
+  check(first == same and first.value == same.value, "comparison of equal chains")
+  check(first != other and first.value != other.value, "comparison of unequal chains")
+}
+
 fn long_loop() {
   closed = chain(record("T{size}", [field("first", :named("T0"))]))
   check(closed.counts().all((_, count) => count is :empty), "counts of a closed loop")
@@ -109,6 +121,8 @@ fn recent_fields(edit rng: random.Rng, owner: Int) -> List<Field> {
 
 fn main() {
   long_chain()
+  deepest_comparison((name, next) => record(name, [next]))
+  deepest_comparison((name, next) => variant(name, [case("only", [next])]))
   long_loop()
   wide_types()
   deep_options()
