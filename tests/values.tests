@@ -1,4 +1,5 @@
 import inhabit { Member, Value }
+import random
 
 fn zero() -> Value { :primitive("Int", "0") }
 fn member(name: Str, take value: Value) -> Member { Member { name, value: Frozen.of(value) } }
@@ -29,6 +30,49 @@ test "a value is abridged only if it has more nodes than the limit" {
   expect pair().abridged(0) == "..."
   expect pair().abridged(2) == `Pair { left: 0, right: ...`
   expect pair().abridged(3) == "{pair()}"
+}
+
+// The model. It prints the whole value, with a | before each node.
+fn marked(value: Value) -> Text {
+  "|" + match value {
+    :primitive(_, literal) => literal
+    :record(name, []) => "{name} \{}"
+    :record(name, members) => "{name} {marked_members(members)}"
+    :variant(name, case, []) => "{name}.{case}"
+    :variant(name, case, members) => "{name}.{case} {marked_members(members)}"
+    :absent => "none"
+    :present(inner) => "some({marked(inner)})"
+    :list(items) => "[{items.map(item => marked(item)).join(", ")}]"
+  }
+}
+
+fn marked_members(members: [Member]) -> Text {
+  "\{ {members.map(each => "{each.name}: {marked(each.value)}").join(", ")} }"
+}
+
+fn random_value(edit rng: random.Rng, depth: Int) -> Value {
+  if depth == 0 {
+    return if rng.below(2) == 0 { zero() } else { :absent }
+  }
+
+  members = List.filled_by(rng.below(4), at => member("f{at}", random_value(edit rng, depth - 1)))
+  match rng.below(4) {
+    0 => :record("R", members)
+    1 => :variant("V", "c", members)
+    2 => :list(members.map(each => each.value))
+    else => :present(Frozen.of(random_value(edit rng, depth - 1)))
+  }
+}
+
+test "an abridged value is the whole text, up to the first node that's left out" (seed: u64) {
+  var rng = random.new(seed)
+  value = random_value(edit rng, rng.below(5))
+  whole = marked(value)
+  pieces = whole.split('|').list()
+  expect value.abridged(pieces.size - 1) == pieces.join("")
+  for nodes in 0..pieces.size - 1 {
+    expect value.abridged(nodes) == pieces[..nodes + 1].join("") + "..."
+  }
 }
 
 test "a very deep value prints" {
