@@ -22,8 +22,9 @@ Value is Shown {
 }
 
 // What's left to print. A stack of these stands in for recursion, since a value can be as deep as
-// its schema is long.
-type Piece = punctuation(Str) | node(read Value)
+// its schema is long. All of a node's remaining children are one piece, so those that are never
+// printed cost nothing.
+type Piece = punctuation(Str) | node(read Value) | members([Member]) | items([Frozen<Value>])
 
 // Prints the first `max_nodes` nodes, as in `Pair { left: 0, right: [] }`, and ends with "..." if
 // there are more.
@@ -31,17 +32,43 @@ pub fn Value.abridged(self, max_nodes: Int) -> Text {
   var text = "", printed = 0
   var pending: List<Piece> = [:node(self)]
   while pending.pop() is some(piece) {
-    match piece {
-      :punctuation(mark) => text.add(mark)
-      :node(value) => {
-        if printed >= max_nodes { return text + "..." }
-        printed += 1
-        print_node(value, edit text, edit pending)
-      }
-    }
+    value = open_piece(piece, edit text, edit pending) else continue
+    if printed >= max_nodes { return text + "..." }
+    printed += 1
+    print_node(value, edit text, edit pending)
   }
 
   text
+}
+
+// Prints a piece up to its first node, which it returns, and stacks what comes after that node.
+fn open_piece(take piece: Piece, edit text: Text, edit pending: List<Piece>) -> read Value? {
+  match piece {
+    :punctuation(mark) => {
+      text.add(mark)
+      none
+    }
+    :node(value) => value
+    :members(members) => {
+      member = try members.first()
+      text.add("{member.name}: ")
+      if members.size > 1 {
+        pending.push(:members(members[1..]))
+        pending.push(:punctuation(", "))
+      }
+
+      member.value.value
+    }
+    :items(items) => {
+      item = try items.first()
+      if items.size > 1 {
+        pending.push(:items(items[1..]))
+        pending.push(:punctuation(", "))
+      }
+
+      item.value
+    }
+  }
 }
 
 // Prints how a node begins, and stacks the rest of it, last piece first.
@@ -68,10 +95,7 @@ fn print_node(value: Value, edit text: Text, edit pending: List<Piece>) {
     :list(items) => {
       text.add("[")
       pending.push(:punctuation("]"))
-      for at, item in reverse items {
-        pending.push(:node(item.value))
-        if at > 0 { pending.push(:punctuation(", ")) }
-      }
+      pending.push(:items(items))
     }
   }
 }
@@ -81,10 +105,6 @@ fn stack_members(members: [Member], edit pending: List<Piece>) {
 
   if members.is_empty() { return }
   pending.push(:punctuation(" }"))
-  for at, member in reverse members {
-    pending.push(:node(member.value.value))
-    pending.push(:punctuation(": "))
-    pending.push(:punctuation(member.name))
-    pending.push(:punctuation(if at == 0 { " \{ " } else { ", " }))
-  }
+  pending.push(:members(members))
+  pending.push(:punctuation(" \{ "))
 }
