@@ -21,6 +21,21 @@ pub type Dag {
   refused: Set<Ends> = Set(),
 }
   claim @groups.size == @outgoing.size and @searched.size() == @outgoing.size
+  claim every node, edges in @outgoing {
+    every edge in edges {
+      edge.from == node
+        and edge.to < @groups.size
+        and (@groups[node] > @groups[edge.to]
+          or (@groups[node] == @groups[edge.to] and @joined.has((node, edge.to))))
+    }
+  }
+
+  claim every edge: Edge {
+    if @searched.has(edge) { @outgoing[edge.from].has(edge) }
+  }
+
+  claim every ends in @joined { has_edge_between(@searched, ends) }
+  claim every ends in @refused { has_way_back(@searched, ends) }
 
 type Ends = (Size, Size)
 
@@ -81,7 +96,11 @@ pub fn Dag.make_way(edit self, edge: Edge) -> Bool {
   claim if result { @rises(edge) } else { @blocks(edge) }
 
   if not @is_inside_group(edge) { return true }
-  if @refused.has((edge.from, edge.to)) { return false }
+  if @refused.has((edge.from, edge.to)) {
+    proof refused_ends_block(self, edge)
+    return false
+  }
+
   if @searched.make_way(edge) is none { return true }
   @refused.add((edge.from, edge.to))
   false
@@ -103,14 +122,31 @@ pub fn Dag.loop_closed_by(self, edge: Edge) -> List<Edge> {
   claim @is_loop_with(edge, result)
 
   var search = @without_groups() else @searched
-  search.make_way(edge) else never
+  prove @is_followed_by(search, edge)
+  search.make_way(edge) else {
+    proof search_finds_loop(self, search, edge)
+    never
+  }
 }
 
 // Gives all the edges to a new search, or returns none if that takes more than `max_steps`.
 fn Dag.without_groups(self) -> Leveled? {
+  claim if result is some(whole) {
+    whole.size() == @size() and every edge: Edge { whole.has(edge) == @has(edge) }
+  }
+
   var whole = Leveled.new(@outgoing.size)
-  for edges in @outgoing {
-    for edge in edges {
+  for node, edges in @outgoing {
+    invariant whole.size() == @size()
+    invariant every other: Edge { whole.has(other) == (@has(other) and other.from < node) }
+
+    for at, edge in edges {
+      invariant whole.size() == @size()
+      invariant every other: Edge {
+        whole.has(other) == (@has(other) and (other.from < node or edges[..at].has(other)))
+      }
+
+      proof held_edge_is_not_blocked(self, edge)
       _ = whole.add(edge)
       if whole.steps > max_steps { return none }
     }
@@ -210,6 +246,8 @@ fn is_lower(a: Pending, b: Pending) -> Bool { a.node < b.node }
 pub spec fn Dag.size(self) -> Int { @outgoing.size }
 
 pub spec fn Dag.has(self, edge: Edge) -> Bool {
+  claim if result { @fits(edge) and @rises(edge) }
+
   edge.from < @outgoing.size and @outgoing[edge.from].has(edge)
 }
 

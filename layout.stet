@@ -172,6 +172,10 @@ pub fn Schema.layout(
     nesting.choose(@shapes, places, wishes, usual)
   }
 
+  prove choice.is_sound(@shapes, wishes, ranking) by {
+    if wishes.is_empty() { usual_choice_is_sound(@shapes, wishes, ranking, choice) }
+  }
+
   needed = nesting.needed_among(@shapes, choice.pointers, choice.closers)
   Layout.of(places, wishes, choice.pointers, needed, nesting.order(@shapes, choice.pointers))
 }
@@ -342,9 +346,9 @@ fn Nesting.choose(
     droppable: if wishes.drop_spare { wishes.published_pointers } else { Set() },
   }
 
-  proved require @is_of(shapes), every edge: Edge { not @dag.has(edge) }
+  proved require @is_of(shapes), @expects_all(), every edge: Edge { not @dag.has(edge) }
   proved require every place: Place { places.has(place) == is_field(shapes, place) }
-  claim @is_of(shapes)
+  claim @is_of(shapes) and @expects_all()
   claim if succeeds {
     result.is_sound(shapes, wishes, ranking) and @follows(SpecSet.of(result.pointers.keys()))
   }
@@ -368,9 +372,9 @@ fn Nesting.choose(
 // Adds each link that has a rank to the graph, and returns those that would have closed a loop.
 fn Nesting.hold_by_rank(edit self, shapes: Map<Text, Shape>, ranks: [Rank?]) -> Set<Place>
     fails LayoutProblem {
-  proved require @is_of(shapes), ranks.size == @links.size
+  proved require @is_of(shapes), @expects_all(), ranks.size == @links.size
   proved require every edge: Edge { not @dag.has(edge) }
-  claim @is_of(shapes) and @links == old @links
+  claim @is_of(shapes) and @expects_all() and @links == old @links
   claim if succeeds { @blocks(ranks, result) }
   claim if succeeds { @holds_the_rest(ranks, result) }
 
@@ -386,7 +390,7 @@ fn Nesting.hold_by_rank(edit self, shapes: Map<Text, Shape>, ranks: [Rank?]) -> 
   var closers = Set<Place>()
   for rank in 0..last_rank + 1 {
     for next, edge in @edges {
-      invariant @is_of(shapes) and @blocks(ranks, closers)
+      invariant @is_of(shapes) and @expects_all() and @blocks(ranks, closers)
       invariant every held: Edge {
         if @dag.has(held) { is_before(ranks, held.id, rank, next) }
       }
@@ -396,6 +400,7 @@ fn Nesting.hold_by_rank(edit self, shapes: Map<Text, Shape>, ranks: [Rank?]) -> 
       }
 
       if ranks[next] != rank or @dag.add(edge) { continue }
+      prove is_blocked(@dag, ranks, edge, rank)
       if rank == demanded_rank {
         fail :inline_loop(@loop_fields(shapes, @dag.loop_closed_by(edge)))
       }
@@ -412,10 +417,18 @@ fn Nesting.hold_all_but(edit self, shapes: Map<Text, Shape>, pointers: Set<Place
   spec chosen = SpecSet.of(pointers.keys())
   proved require @is_of(shapes), @expects_all_but(pointers), not has_loop(shapes, chosen)
   proved require every edge: Edge { not @dag.has(edge) }
-  claim @is_of(shapes) and @follows(chosen)
+  claim @is_of(shapes) and @follows(chosen) and @expects_all_but(pointers)
 
   for id, link in @links {
-    if not pointers.has(link.place) { _ = @dag.add(@edges[id]) }
+    invariant @is_of(shapes) and @expects_all_but(pointers)
+    invariant every at, each in @links {
+      @dag.has(@edges[at]) == (at < id and not pointers.has(each.place))
+    }
+
+    if pointers.has(link.place) { continue }
+    if not @dag.add(@edges[id]) {
+      proof blocked_edge_gives_loop(shapes, self, chosen, @edges[id])
+    }
   }
 }
 
@@ -427,14 +440,14 @@ fn Nesting.needed_among(
   take known: Set<Place>,
 ) -> Set<Place> {
   spec chosen = SpecSet.of(pointers.keys())
-  proved require @is_of(shapes), @follows(chosen)
+  proved require @is_of(shapes), @follows(chosen), @expects_all_but(known)
   proved require every place in known { has_loop(shapes, chosen.without(place)) }
   claim @is_of(shapes) and @follows(chosen)
   claim every place in old known { result.has(place) }
   claim every place in pointers { result.has(place) == has_loop(shapes, chosen.without(place)) }
 
   for id, link in @links {
-    invariant @is_of(shapes) and @follows(chosen)
+    invariant @is_of(shapes) and @follows(chosen) and @expects_all_but(known)
     invariant every place in old known { known.has(place) }
     invariant every place in known { has_loop(shapes, chosen.without(place)) }
     invariant every done in @links[..id] {
@@ -447,6 +460,7 @@ fn Nesting.needed_among(
     if @dag.make_way(@edges[id]) {
       proof rising_has_no_loop(shapes, self, chosen.without(link.place))
     } else {
+      proof blocked_edge_gives_loop(shapes, self, chosen.without(link.place), @edges[id])
       known.add(link.place)
     }
   }

@@ -18,7 +18,8 @@ pub type Leveled {
   levels: List<Level>,
   outgoing: List<List<Edge>>,
   incoming: List<List<Edge>>,
-  pub readonly steps: Int = 0,  // The edges that have been followed to make way for others.
+  // The edges followed to make way for others, to compare with a limit.
+  pub readonly steps: Int = 0,
 }
   claim @outgoing.size == @levels.size and @incoming.size == @levels.size
   claim every node, edges in @outgoing {
@@ -111,8 +112,7 @@ pub fn Leveled.make_way(edit self, edge: Edge) -> List<Edge>? {
     if spacing > moved or (ahead.frontier.is_empty() and behind.frontier.is_empty()) {
       @push_on(ahead, spacing)
       @push_on(behind, spacing)
-      @steps += ahead.edges_followed
-      @steps += behind.edges_followed
+      @steps = @steps.saturating_add(ahead.edges_followed + behind.edges_followed)
       return none
     }
 

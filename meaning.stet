@@ -319,6 +319,19 @@ pub spec fn is_field_loop(shapes: Map<Text, Shape>, fields: [Place]) -> Bool {
     and every i in 1..fields.size { stores_inline(shapes, fields[i - 1], fields[i].owner) }
 }
 
+// Whether the field is on a loop whose other fields have no pointer.
+pub spec fn closes_inline_loop(
+  shapes: Map<Text, Shape>,
+  pointers: SpecSet<Place>,
+  place: Place,
+) -> Bool {
+  any fields: List<Place> {
+    is_field_loop(shapes, fields)
+      and fields[0] == place
+      and every i in 1..fields.size { not pointers.has(fields[i]) }
+  }
+}
+
 // The fields that are demanded inline, those published inline, what `pointers()` returns, and the
 // published pointers if `drop_spare` is on.
 pub spec data Ranking {

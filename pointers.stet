@@ -14,6 +14,9 @@ type Link { place: Place, target: Text }
 pub fn Schema.pointers(self) -> Set<Place> {
   claim not has_loop(@shapes, SpecSet.of(result.keys()))
   claim every place in result { has_loop(@shapes, SpecSet.of(result.keys()).without(place)) }
+  claim every place in result {
+    closes_inline_loop(@shapes, SpecSet.of(result.keys()), place)
+  }
 
   links = all_links(@shapes)
   proof links_are_defined(@shapes)
@@ -24,10 +27,14 @@ pub fn Schema.pointers(self) -> Set<Place> {
   spec chosen = SpecSet.of(pointers.keys())
   prove are_chosen_by(@shapes, order, chosen) by { targets_are_unique(@shapes) }
   proof no_loop_is_left(@shapes, order, chosen)
-  prove every place in pointers { has_loop(@shapes, chosen.without(place)) } by {
+  prove every place in pointers { closes_inline_loop(@shapes, chosen, place) } by {
     if links.first_where(link => link.place == place) is some(link) {
-      pointer_is_needed(@shapes, graph, order, chosen, link)
+      pointer_closes_loop(@shapes, graph, order, chosen, links, link)
     }
+  }
+
+  prove every place in pointers { has_loop(@shapes, chosen.without(place)) } by {
+    loop_needs_pointer(@shapes, chosen, place)
   }
 
   pointers

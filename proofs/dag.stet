@@ -2,6 +2,80 @@
 
 part of dag
 
+spec fn has_edge_between(searched: Leveled, ends: Ends) -> Bool {
+  any edge: Edge {
+    searched.has(edge) and edge.from == ends.0 and edge.to == ends.1
+  }
+}
+
+spec fn has_way_back(searched: Leveled, ends: Ends) -> Bool {
+  any edges: List<Edge> {
+    edges.size > 0
+      and edges[0].from == ends.0
+      and edges[0].to == ends.1
+      and searched.is_loop_with(edges[0], edges)
+  }
+}
+
+// An edge can take the place of another with the same ends, in that one's loop.
+proof fn refused_ends_block(dag: Dag, edge: Edge) {
+  require has_way_back(dag.searched, (edge.from, edge.to))
+  claim dag.blocks(edge)
+
+  prove every edges: List<Edge> {
+    if edges.size > 0
+        and edges[0].from == edge.from
+        and edges[0].to == edge.to
+        and dag.searched.is_loop_with(edges[0], edges) {
+      dag.blocks(edge)
+    }
+  } by {
+    prove dag.is_loop_with(edge, edges.with_item_at(0, edge))
+  }
+}
+
+proof fn held_edge_is_not_blocked(dag: Dag, edge: Edge) {
+  require dag.has(edge)
+  claim every edges: List<Edge> { not dag.is_loop_with(edge, edges) } by {
+    if dag.is_loop_with(edge, edges) { loop_is_simple(dag, edge, edges) }
+  }
+}
+
+// Whether the search has an edge for each of the graph's, or at least for each in this edge's
+// group.
+spec fn Dag.is_followed_by(self, search: Leveled, first: Edge) -> Bool {
+  @fits(first) and every edge: Edge {
+    if @has(edge)
+        and @groups[edge.from] == @groups[first.from]
+        and @groups[edge.to] == @groups[first.from] {
+      has_edge_between(search, (edge.from, edge.to))
+    }
+  }
+}
+
+// A loop stays in one group, so the search's levels rise along all the rest of it.
+proof fn search_finds_loop(dag: Dag, search: Leveled, first: Edge) {
+  require dag.expects(first), dag.blocks(first), dag.is_followed_by(search, first)
+  claim not search.rises(first)
+
+  prove every edges: List<Edge> {
+    if dag.is_loop_with(first, edges) { not search.rises(first) }
+  } by {
+    prove every edge in edges { dag.expects(edge) }
+    prove every j in 0..edges.size {
+      every i in 0..j + 1 { dag.groups[edges[i].from] >= dag.groups[edges[j].to] }
+    }
+
+    prove every edge in edges {
+      dag.groups[edge.from] == dag.groups[first.from]
+        and dag.groups[edge.to] == dag.groups[first.from]
+    }
+
+    prove every i in 1..edges.size { search.rises(edges[i]) }
+    prove every i in 0..edges.size { search.level(first.to) <= search.level(edges[i].to) }
+  }
+}
+
 // The levels rise all the way around a loop, so its first edge can't, and no node comes twice.
 pub proof fn loop_is_simple(dag: Dag, first: Edge, edges: [Edge]) {
   require dag.is_loop_with(first, edges)

@@ -28,6 +28,10 @@ spec fn Nesting.knows(self, edge: Edge) -> Bool {
   edge.id < @edges.size and @edges[edge.id] == edge
 }
 
+spec fn Nesting.expects_all(self) -> Bool {
+  every edge in @edges { @dag.expects(edge) }
+}
+
 spec fn Nesting.expects_all_but(self, left_out: Set<Place>) -> Bool {
   @edges.size == @links.size
     and every id, link in @links { left_out.has(link.place) or @dag.expects(@edges[id]) }
@@ -229,7 +233,35 @@ proof fn choice_is_sound(
     closes_loop(shapes, chosen, ranking, place) and has_loop(shapes, chosen.without(place))
   } by {
     closer_has_loop(shapes, nesting, wishes, ranks, choice.closers, ranking, chosen, place)
-    loop_needs_pointer(shapes, ranking, chosen, place)
+    loop_needs_pointer(shapes, chosen, place)
+  }
+}
+
+// With no wishes, every inline field ranks before every usual pointer.
+proof fn usual_choice_is_sound(
+  shapes: Map<Text, Shape>,
+  wishes: Wishes,
+  ranking: Ranking,
+  choice: Choice,
+) {
+  spec chosen = SpecSet.of(choice.pointers.keys())
+
+  require wishes.is_empty(), identical(choice.closers, choice.pointers)
+  require every place: Place {
+    ranking.of(place) == if choice.pointers.has(place) { 3 } else { 2 }
+  }
+
+  require not has_loop(shapes, chosen)
+  require every place in choice.pointers { closes_inline_loop(shapes, chosen, place) }
+
+  claim choice.is_sound(shapes, wishes, ranking)
+
+  prove every place in choice.pointers {
+    closes_loop(shapes, chosen, ranking, place) and is_field(shapes, place)
+  }
+
+  prove every place in choice.pointers { has_loop(shapes, chosen.without(place)) } by {
+    loop_needs_pointer(shapes, chosen, place)
   }
 }
 
@@ -270,13 +302,8 @@ proof fn closer_has_loop(
   }
 }
 
-proof fn loop_needs_pointer(
-  shapes: Map<Text, Shape>,
-  ranking: Ranking,
-  pointers: SpecSet<Place>,
-  place: Place,
-) {
-  require closes_loop(shapes, pointers, ranking, place)
+proof fn loop_needs_pointer(shapes: Map<Text, Shape>, pointers: SpecSet<Place>, place: Place) {
+  require closes_inline_loop(shapes, pointers, place)
   claim has_loop(shapes, pointers.without(place))
 
   prove every fields: List<Place> {
@@ -290,18 +317,25 @@ proof fn loop_needs_pointer(
   }
 }
 
-proof fn edges_need_pointer(
+// If neither a refused edge nor any that the graph has is given a pointer, they make a loop.
+proof fn blocked_edge_gives_loop(
   shapes: Map<Text, Shape>,
   nesting: Nesting,
   pointers: SpecSet<Place>,
   first: Edge,
-  edges: [Edge],
 ) {
-  require nesting.is_of(shapes), nesting.follows(pointers), nesting.knows(first)
-  require nesting.dag.is_loop_with(first, edges), edges.size <= Size.max_items()
-  claim has_loop(shapes, pointers.without(nesting.links[first.id].place))
+  require nesting.is_of(shapes), nesting.knows(first), nesting.dag.blocks(first)
+  require every id, link in nesting.links {
+    if id == first.id or nesting.dag.has(nesting.edges[id]) { not pointers.has(link.place) }
+  }
 
-  fields = edges.map(edge => nesting.links[edge.id].place)
-  edges_give_fields(shapes, nesting, first, edges, fields)  // So the fields are a loop too.
-  fields_give_loop(shapes, pointers.without(nesting.links[first.id].place), fields)
+  claim has_loop(shapes, pointers)
+
+  prove every edges: List<Edge> {
+    if nesting.dag.is_loop_with(first, edges) { has_loop(shapes, pointers) }
+  } by {
+    fields = edges.map(edge => nesting.links[edge.id].place)
+    edges_give_fields(shapes, nesting, first, edges, fields)  // So the fields are a loop too.
+    fields_give_loop(shapes, pointers, fields)
+  }
 }

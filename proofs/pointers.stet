@@ -99,52 +99,68 @@ spec fn edges_are_fields(shapes: Map<Text, Shape>, graph: walk.Graph) -> Bool {
   }
 }
 
-// An edge to a lower number has no pointer, and still has none when one is taken away.
+// A field of `outer` that stores an `inner`, if there's any.
+spec fn field_between(links: [Link], outer: Text, inner: Text, otherwise: Place) -> Place {
+  link = links.first_where(link => link.place.owner == outer and link.target == inner)
+    else return otherwise
+  link.place
+}
+
+// An edge to a lower number has no pointer.
 proof fn edge_is_direct(
   shapes: Map<Text, Shape>,
   graph: walk.Graph,
   order: Map<Text, Size>,
   pointers: SpecSet<Place>,
-  removed: Place,
+  links: [Link],
   outer: Text,
   inner: Text,
+  otherwise: Place,
 ) {
   require are_chosen_by(shapes, order, pointers), edges_are_fields(shapes, graph)
+  require are_all_links(shapes, links)
   require walk.targets_of(graph, outer).has(inner), walk.is_lower(order, inner, outer)
-  claim contains_directly(shapes, pointers.without(removed), outer, inner)
+
+  spec place = field_between(links, outer, inner, otherwise)
+  claim place.owner == outer and stores_inline(shapes, place, inner) and not pointers.has(place)
 }
 
 // The walk found a route from the link's target down to its owner, and no step of that has a
 // pointer.
-proof fn pointer_is_needed(
+proof fn pointer_closes_loop(
   shapes: Map<Text, Shape>,
   graph: walk.Graph,
   order: Map<Text, Size>,
   pointers: SpecSet<Place>,
+  links: [Link],
   link: Link,
 ) {
   require are_chosen_by(shapes, order, pointers), stores_inline(shapes, link.place, link.target)
-  require edges_are_fields(shapes, graph)
+  require edges_are_fields(shapes, graph), are_all_links(shapes, links)
   require any route: walk.Route {
     route.joins(link.target, link.place.owner) and route.descends(graph, order)
   }
 
-  claim has_loop(shapes, pointers.without(link.place))
+  claim closes_inline_loop(shapes, pointers, link.place)
 
-  rest = pointers.without(link.place)
   prove every route: walk.Route {
     if route.joins(link.target, link.place.owner) and route.descends(graph, order) {
-      has_loop(shapes, rest)
+      closes_inline_loop(shapes, pointers, link.place)
     }
   } by {
-    // With its pointer gone, the link itself leads back to the start of the route.
-    prove contains_directly(shapes, rest, link.place.owner, link.target)
-    prove every i in 1..route.names.size {
-      contains_directly(shapes, rest, route.names[i - 1], route.names[i])
+    names = route.names
+    fields = range_list(0, names.size).map(i => {
+      if i == 0 { link.place } else { field_between(links, names[i - 1], names[i], link.place) }
+    })
+
+    prove every i in 1..names.size {
+      fields[i].owner == names[i - 1]
+        and stores_inline(shapes, fields[i], names[i])
+        and not pointers.has(fields[i])
     } by {
-      edge_is_direct(shapes, graph, order, pointers, link.place, route.names[i - 1], route.names[i])
+      edge_is_direct(shapes, graph, order, pointers, links, names[i - 1], names[i], link.place)
     }
 
-    prove is_loop(shapes, rest, route.names)  // So the route is the loop.
+    prove is_field_loop(shapes, fields)  // So the link and the route's fields are the loop.
   }
 }
