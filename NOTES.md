@@ -1,7 +1,7 @@
 # Notes
 
 ## Open questions
-- **With `drop_spare`, which pointers go when the spare ones can't all go?** The ticket takes away every published pointer that's spare, but each is only spare alone. If A holds B and B holds A, and both fields were published as pointers, then both are spare, and without both A would contain itself. Rule 7 outranks the ticket there. They're taken away one at a time, in the order of the definitions, and one stays if it's needed by its turn. So A's field becomes inline, and B's keeps its pointer, which is no longer spare. Wherever they can all go, they all do.
+None.
 
 ## Rules that must always hold
 1. Every example is a value of the type that it's given for.
@@ -41,7 +41,7 @@
 - A layout takes the fields that are demanded as pointers or inline, and those that were published as pointers or inline. The order and repeats of those lists don't matter. A demand may name any field, and published fields that no longer exist are ignored.
 - A demand outranks what was published. Apart from that, a demanded pointer stays, even if no loop needs it, and so does a published one unless `drop_spare` is on.
 - Each other field is inline, unless it would close a loop with the inline fields that rank before it. The ranks are: demanded inline, published inline, left inline by `pointers()`, and the rest. Within a rank, the field that's defined first comes first.
-- `drop_spare` is off by default. With it on, each published pointer that would be spare and isn't demanded becomes inline, and is listed as changed, unless that would close a loop with those defined before it that did. Every other field is as it would be with the switch off. Spare and order describe the layout that's returned.
+- `drop_spare` is off by default. With it on, each published pointer that would be spare and isn't demanded becomes inline, and is listed as changed, unless that would close a loop with those defined before it that did. That's so even where another choice would keep fewer. Every other field is as it would be with the switch off. Spare and order describe the layout that's returned.
 - A pointer is spare if it could be taken away, alone, without making a loop. A field is changed if it was published one way and is now the other.
 - Pointers, inline, spare and changed fields are listed in the order of the definitions. The layout's order has every type once, and of those that could come next, the one that's defined first does.
 - A layout is refused if a demand names a field that doesn't exist, if a field is in both demands or both published lists (whether it exists or not), or if the fields demanded inline form a loop. A loop's fields are listed once each, from the one that's defined first, so that each holds the owner of the next. Of several problems, any one may be reported.

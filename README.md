@@ -178,7 +178,7 @@ A published pointer stays after the loop that needed it is gone, and costs an al
 
 The layout is the one that you'd get with the switch off, except that the spare published pointers become inline. A demanded pointer stays, so demand any that you want to keep. `spare` and `order` describe the new layout, and the call fails for the same reasons.
 
-If several spare pointers are on one loop, they can't all go. They're taken away in the order of the definitions, and one stays if it's needed by its turn. To choose which stays, demand it as a pointer.
+If several spare pointers are on one loop, they can't all go. They're taken away in the order of the definitions, and one stays if it's needed by its turn, even where another choice would keep fewer. To choose which stays, demand it as a pointer.
 
 ## What's proved
 These hold for every schema.

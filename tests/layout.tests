@@ -358,6 +358,28 @@ test "if every pointer on a loop is spare, drop_spare keeps the one that's defin
   }
 }
 
+test "spare pointers go in the order of the definitions, even if that keeps more of them" {
+  a = record("A", [field("b1", :option(:named("B"))), field("b2", :option(:named("B")))])
+  b = record("B", [field("a", :named("A"))])
+  published = places("A.b1 A.b2 B.a")
+
+  expect Schema.new([b, a]).layout(published_pointers: published, drop_spare: true) == Layout {
+    pointers: places("A.b1 A.b2"),
+    inline: places("B.a"),
+    spare: [],
+    changed: places("B.a"),
+    order: ["A", "B"],
+  }
+
+  expect Schema.new([a, b]).layout(published_pointers: published, drop_spare: true) == Layout {
+    pointers: places("B.a"),
+    inline: places("A.b1 A.b2"),
+    spare: [],
+    changed: places("A.b1 A.b2"),
+    order: ["B", "A"],
+  }
+}
+
 test "drop_spare doesn't move a pointer that's needed onto a new field" {
   schema = Schema.new([holding("A", ["B"]), holding("B", ["A"])])
   expect schema.layout().pointers == places("B.f0")
