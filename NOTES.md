@@ -1,7 +1,7 @@
 # Notes
 
 ## Open questions
-None.
+- **May a refusal name a different loop, where naming the old one would take too long?** The ticket on large schemas keeps every refusal as it was, and also promises five seconds whatever the lists hold. If a field that's demanded inline closes several loops, the one that's reported depends on a search of all the demands, and that took 11 seconds for one schema with a single small loop. Rule 15 wins there: after a second or two of that search, another real loop through the same field may be reported. Every other refusal is as it was.
 
 ## Rules that must always hold
 1. Every example is a value of the type that it's given for.
@@ -18,6 +18,10 @@ None.
 12. `drop_spare` never gives a pointer to a field that would be inline without it.
 13. With `drop_spare` on, only a demanded pointer can be spare.
 14. If a layout made with `drop_spare` on is published, and the schema and demands are kept, then no field changes in the next, with the switch on or off.
+15. With `drop_spare` on or off, and in any order of definition, five seconds is enough to give or refuse a layout:
+    - with four empty lists, for any schema of up to 200,000 types and 400,000 fields;
+    - with any lists, for a schema of that size in which no type shares loops with more than nine others;
+    - with any lists, for 2,000 types with 10,000 fields that all refer to each other, and for 200,000 types in a chain or a chain of small loops. That doesn't cover small loops that also join up into very many long ones, such as a ladder whose rails run in opposite directions and whose rungs run both ways.
 
 ## Other rules
 ### Definitions
@@ -45,4 +49,4 @@ None.
 - A pointer is spare if it could be taken away, alone, without making a loop. A field is changed if it was published one way and is now the other.
 - Pointers, inline, spare and changed fields are listed in the order of the definitions. The layout's order has every type once, and of those that could come next, the one that's defined first does.
 - A layout is refused if a demand names a field that doesn't exist, if a field is in both demands or both published lists (whether it exists or not), or if the fields demanded inline form a loop. A loop's fields are listed once each, from the one that's defined first, so that each holds the owner of the next. Of several problems, any one may be reported.
-- Whatever the lists hold, and with `drop_spare` on or off, five seconds is enough for 2,000 types with 10,000 fields that all refer to each other, and for 200,000 types in a chain or a chain of small loops, in any order of definition. That doesn't cover small loops that also join up into very many long ones, such as a ladder whose rails run in opposite directions and whose rungs run both ways.
+- If a field that's demanded inline closes several loops, the one that's reported doesn't change between releases of this package, except as the open question says.

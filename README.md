@@ -61,7 +61,7 @@ demo/main.stet is a longer example.
 The first three take about linear time, apart from arithmetic on large numbers, and a fraction of a second for 200,000 simple definitions. But a short schema can have enormous answers:
 - A count that takes more than 100,000 bits is `:finite_but_huge`. To change that, call `counts(max_bits: n)`.
 - A primitive's range is kept in full, whatever `max_bits` is, so `bits(width)` takes `width` bits of memory.
-- A smallest value can double in size with each definition. Examples share their parts, so they're still cheap to build, but look at `nodes` before you print, compare or walk all of one. `value.abridged(max_nodes)` prints just the start.
+- A smallest value can double in size with each definition. Examples share their parts, so they're still cheap to build, but look at `nodes` before you print, compare or walk all of one. `value.abridged(max_nodes)` prints just the start, in a time that depends only on what it prints.
 - You can compare examples of up to 200,000 nodes with `==`. It takes stack for each level, so a deeper example can stop your program with "The recursion is too deep". Building and printing have no such limit.
 - `nodes` is exact and has no limit, so `examples()` takes 2.5 GB for 200,000 definitions that each double the last. `counts()` and `pointers()` don't pay for that.
 
@@ -167,7 +167,13 @@ It fails with a `LayoutProblem`, which prints as a sentence. If there are severa
 | `:published_both_ways(place)` | A field is in both published lists, whether it exists or not. |
 | `:inline_loop(places)` | These fields are demanded inline, and form a loop. The one that's defined first comes first, and each holds the owner of the next. |
 
-Whatever the lists hold, and with `drop_spare` on or off, a layout takes a second or two for 200,000 types in a chain or a chain of small loops, and no more for 2,000 types with 10,000 fields. But each field that closes a long loop costs a search of that loop, so the time is quadratic if very many do, as when every type in a long chain also holds the first, or small loops also join up into very many long ones.
+### How long it takes
+A layout usually takes a second or two on the largest of these schemas, and five seconds is enough, with `drop_spare` on or off and in any order of definition:
+- With four empty lists, any schema of up to 200,000 types and 400,000 fields.
+- With any lists, a schema of that size in which no type shares loops with more than nine others. That includes one with no loop.
+- With any lists, 200,000 types in a chain of small loops, or 2,000 types with 10,000 fields that all refer to each other.
+
+Otherwise, a schema with very many long loops can take minutes, since each field that closes one costs a search of that loop. That's so if every type in a long chain also holds the first, or if small loops also join up into very many long ones. Turning on `drop_spare` can be enough to bring it on, since the published pointers' loops then have to be searched too.
 
 ### Breaking releases
 A published pointer stays after the loop that needed it is gone, and costs an allocation in every value. It's listed in `spare`. When you can afford to break your users' code, drop those as version 3 does above:
@@ -195,7 +201,7 @@ These hold for every schema.
 - If several cases of a variant are equally small, the variant's example uses the first.
 
 **Pointers and layouts**
-- With the pointers from `pointers()`, no type directly contains itself. Without any one of them, some type does.
+- With the pointers from `pointers()`, no type directly contains itself. Without any one of them, some type does, since each is on a loop whose other fields are all inline.
 - A layout has every field as a pointer or inline, and never both. It meets every demand, and no type in it directly contains itself.
 - With four empty lists, its pointers are those of `pointers()`.
 - With `drop_spare` off, a published pointer stays, unless its field is gone or is demanded inline.
@@ -218,24 +224,26 @@ These hold for every schema.
 
 Every call into the package ends, and no index or lookup in it fails.
 
-meaning.stet defines these terms, and proved.stet has the claims that compare calls. The proofs are of the algorithms themselves, and no answer is checked at run time.
+meaning.stet defines these terms, and proved.stet has the claims that compare calls. The proofs are of the algorithms themselves, and no answer is checked at run time. Only the grouping of types that share loops is. It comes from Stet's `graph` library, and just makes a layout faster.
 
 ### Where the proofs stop
 - They take your word for a primitive's range, and that its example is one of its values.
 - A count treats two values as different if any case, option, list or primitive in them differs, so `none` and `some(none)` are two. A list can be any length, whatever memory could hold.
 - They take your word for what was published. Saving and loading those lists is up to you, and a field that's missing from them counts as new. So does a field that you rename, or whose owner or case you rename. It can then change without being listed in `changed`.
-- They rely on the claims of Stet's own libraries, such as `big` for the arithmetic.
+- They rely on the claims of Stet's own libraries, such as `big` for the arithmetic. `layout` also calls `graph`, which has two panics of its own that aren't proved to be out of reach.
 - They say nothing about time, or about running out of memory or stack.
 
 ## What's only tested
 - Which pointers `pointers()` chooses when several sets would do, and the order that they're listed in. Both are compared with a plain recursive walk on random schemas.
 - That the order and repeats of a layout's four lists don't matter.
 - That a layout lists each field once and in the order of the definitions, and that a refused loop begins with the field that's defined first.
+- Which loop a refusal reports when there are several.
 - That `max_bits` is 100,000 by default, and `drop_spare` is off.
 - That `primitive`, `record`, `variant`, `case` and `field` build the definitions that they say.
 - Which problem `Schema.new` reports when it refuses definitions.
 - How values, counts, places and problems print.
 - That very long, wide or deeply nested schemas are handled quickly and don't overflow the stack, and that `counts` and `pointers` take little memory however large the examples are.
+- The times given for layouts and for `abridged`, and that examples of 200,000 nodes can be compared.
 - That another project can add the package, rely on its claims and be released.
 
 Counts, examples, pointers and layouts are also compared with slow models on random schemas, as a check on the terms in meaning.stet.

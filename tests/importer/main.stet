@@ -70,6 +70,10 @@ fn pointers(schema: Schema) -> Set<Place> {
     inhabit.has_loop(schema.shapes, SpecSet.of(result.keys()).without(place))
   }
 
+  claim every place in result {
+    inhabit.closes_inline_loop(schema.shapes, SpecSet.of(result.keys()), place)
+  }
+
   schema.pointers()
 }
 
