@@ -137,11 +137,7 @@ fn Dag.without_groups(self) -> Leveled? {
 
   var whole = Leveled.new(@outgoing.size)
   for node, edges in @outgoing {
-    invariant whole.size() == @size()
-    invariant every other: Edge { whole.has(other) == (@has(other) and other.from < node) }
-
     for at, edge in edges {
-      invariant whole.size() == @size()
       invariant every other: Edge {
         whole.has(other) == (@has(other) and (other.from < node or edges[..at].has(other)))
       }
