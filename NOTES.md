@@ -1,7 +1,7 @@
 # Notes
 
 ## Open questions
-- **May a refusal name a different loop, where naming the old one would take too long?** The ticket on large schemas keeps every refusal as it was, and also promises five seconds whatever the lists hold. If a field that's demanded inline closes several loops, the one that's reported depends on a search of all the demands, and that took 11 seconds for one schema with a single small loop. Rule 15 wins there: after a second or two of that search, another real loop through the same field may be reported. Every other refusal is as it was.
+- **May a refusal name a different loop, where naming the old one would take too long?** The ticket on large schemas keeps every refusal as it was, and also promises five seconds whatever the lists hold. If a field that's demanded inline closes several loops, the one that's reported depends on a search of all the demands, and that took 11 seconds for one schema with a single small loop. Rule 15 wins there: after about a second of that search, another real loop through the same field may be reported. Every other refusal is as it was.
 
 ## Rules that must always hold
 1. Every example is a value of the type that it's given for.

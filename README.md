@@ -230,7 +230,7 @@ meaning.stet defines these terms, and proved.stet has the claims that compare ca
 - They take your word for a primitive's range, and that its example is one of its values.
 - A count treats two values as different if any case, option, list or primitive in them differs, so `none` and `some(none)` are two. A list can be any length, whatever memory could hold.
 - They take your word for what was published. Saving and loading those lists is up to you, and a field that's missing from them counts as new. So does a field that you rename, or whose owner or case you rename. It can then change without being listed in `changed`.
-- They rely on the claims of Stet's own libraries, such as `big` for the arithmetic. `layout` also calls `graph`, which has two panics of its own that aren't proved to be out of reach.
+- They rely on the claims of Stet's own libraries, such as `big` for the arithmetic. `layout` also calls `graph`, whose own calls of `panic` aren't proved to be out of reach.
 - They say nothing about time, or about running out of memory or stack.
 
 ## What's only tested

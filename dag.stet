@@ -39,8 +39,8 @@ pub type Dag {
 
 type Ends = (Size, Size)
 
-// How many steps `loop_closed_by` may spend on searching without groups: a second or two.
-const max_steps = 8_000_000
+// How many steps `loop_closed_by` may spend on searching without groups: up to about a second.
+const max_steps = 4_000_000
 
 // A node that isn't listed yet, though the ends of its first `checked` edges are.
 type Pending { node: Size, checked: Size = 0 }
