@@ -1,5 +1,5 @@
 // Calls each of the package's functions that has claims, and relies on all that they say, as a
-// user's own proofs may. test/importer_claims.sh releases this in another project, and
+// user's own proofs may. slow/importer_claims.sh releases this in another project, and
 // layouts.stet does the same for `layout`.
 
 import big

@@ -1,6 +1,7 @@
 #!/bin/sh
 # Adds the package to a new project, as README.md says to, and releases programs there. That proves
 # some of the package's claims again, and can fail even though they're proved here.
+# It takes over a minute, so the gate doesn't run it. Run it from the project's top.
 set -eu
 
 # Each argument is a program in tests/importer/, or the heading of an example in README.md.
