@@ -3,7 +3,7 @@ import inhabit { Case, Count, Definition, Field, Schema, Type }
 import inhabit { bits, case, field, primitive, record, values, variant }
 import random
 
-import ./schemas { boolean, doubling, holding, random_definitions }
+import ./schemas { boolean, doubling, holder_of_nothing, holding, random_definitions }
 
 fn finite(number: u64) -> Count { :finite(big.Nat.from_u64(number)) }
 
@@ -103,6 +103,13 @@ test "a count is huge only if it takes more than max_bits" {
   schema = Schema.new(doubling(3))
   expect schema.counts(max_bits: 9)["T3"] == finite(256)
   expect schema.counts(max_bits: 8)["T3"] == :finite_but_huge
+}
+
+test "a count of 1 takes one bit, and an empty type's takes none" {
+  schema = Schema.new(holder_of_nothing())
+  expect schema.counts().values() == [finite(1), finite(1), :empty]
+  expect schema.counts(max_bits: 1).values() == [finite(1), finite(1), :empty]
+  expect schema.counts(max_bits: 0).values() == [:finite_but_huge, :finite_but_huge, :empty]
 }
 
 test "the default limit is 100,000 bits" {

@@ -67,3 +67,13 @@ test "a primitive can't have an example and no values" {
   expect refusal([primitive("Never", values(0), "?")])
     == "the primitive Never has an example, but a count of 0"
 }
+
+test "a repeated type is reported first, and otherwise the first definition with a problem" {
+  a = record("A", [field("x", :named("Missing"))])
+  no_values = primitive("B", values(0), "?")
+  unknown = "the field A.x uses the type Missing, which isn't defined"
+  expect refusal([a]) == unknown
+  expect refusal([a, record("B", []), record("B", [])]) == "the type B is defined twice"
+  expect refusal([a, no_values]) == unknown
+  expect refusal([no_values, a]) == "the primitive B has an example, but a count of 0"
+}

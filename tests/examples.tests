@@ -2,7 +2,7 @@ import big
 import inhabit { Definition, Field, Member, Schema, Type, Value, case, field, record, variant }
 import random
 
-import ./schemas { boolean, doubling, holding, random_definitions }
+import ./schemas { boolean, doubling, holder_of_nothing, holding, random_definitions }
 
 fn example(definitions: [Definition], name: Str) -> Text? {
   examples = Schema.new(definitions).examples()
@@ -26,6 +26,14 @@ test "an option or a list ends a recursion, even of an empty type" {
   fields = [field("next", :option(:named("Node"))), field("rest", :list(:named("Never")))]
   expect example([record("Node", fields), variant("Never", [])], "Node")
     == `Node { next: none, rest: [] }`
+}
+
+test "none and an empty list are one node each, and can be abridged away" {
+  holder = Schema.new(holder_of_nothing()).examples()["Holder"]
+  expect "{holder.value}" == `Holder { maybe: none, many: [] }`
+  expect holder.nodes == big.Nat.from_u64(3)
+  expect holder.value.abridged(1) == `Holder { maybe: ...`
+  expect holder.value.abridged(-1) == "..."
 }
 
 test "the case with the fewest nodes wins, and not the shallowest or the first" {

@@ -4,7 +4,7 @@ import inhabit {
 }
 import random
 
-import ./schemas { holding, random_definitions }
+import ./schemas { holder_of_nothing, holding, random_definitions }
 
 // The schema S of the ticket's cases is made of these four.
 fn int() -> Definition { primitive("Int", bits(64), "0") }
@@ -31,6 +31,11 @@ fn syntax() -> Schema { Schema.new([int(), expr(), sum(), block()]) }
 fn edited_syntax() -> Schema {
   flat_sum = record("Sum", [field("left", :named("Int")), field("right", :named("Int"))])
   Schema.new([int(), expr(), flat_sum, block()])
+}
+
+// A record whose fields are named after the types that they hold, so "b c" holds a B and a C.
+fn linked(name: Str, fields: Str) -> Definition {
+  record(name, fields.words().map(word => field(word, :named(word.upper_ascii()))))
 }
 
 fn place(text: Str) -> Place {
@@ -107,6 +112,55 @@ test "a field that's demanded inline moves the pointer to another part of its lo
     changed: [],
     order: ["Int", "Block", "Expr", "Sum"],
   }
+}
+
+// Four loops of two types each. Root makes the walk of `pointers()` enter the third at F.
+fn four_loops() -> Schema {
+  Schema.new([
+    linked("A", "b"),
+    linked("B", "a"),
+    linked("C", "d"),
+    linked("D", "c"),
+    linked("Root", "f"),
+    linked("E", "f"),
+    linked("F", "e"),
+    linked("G", "h"),
+    linked("H", "g"),
+  ])
+}
+
+test "each rank outranks the next, even against a field that's defined earlier" {
+  layout = four_loops().layout(
+    demanded_inline: places("B.a"),
+    published_pointers: places("G.h"),
+    published_inline: places("A.b D.c"),
+    drop_spare: each(false, true),
+  )
+
+  expect layout == Layout {
+    pointers: places("A.b C.d E.f G.h"),
+    inline: places("B.a D.c Root.f F.e H.g"),
+    spare: [],
+    changed: places("A.b"),
+    order: ["A", "B", "C", "D", "E", "F", "Root", "G", "H"],
+  }
+}
+
+test "publishing only a field that's gone gives the same layout as asking for nothing" {
+  expected = Layout {
+    pointers: places("B.a D.c E.f H.g"),
+    inline: places("A.b C.d Root.f F.e G.h"),
+    spare: [],
+    changed: [],
+    order: ["B", "A", "D", "C", "E", "F", "Root", "H", "G"],
+  }
+
+  schema = four_loops()
+  gone = places("Gone.x")
+  drop_spare = each(false, true)
+  expect schema.layout(drop_spare: drop_spare) == expected
+  expect schema.layout(published_pointers: gone, drop_spare: drop_spare) == expected
+  expect schema.layout(published_inline: gone, drop_spare: drop_spare) == expected
 }
 
 test "a demanded pointer stays, even if no loop needs it" {
@@ -240,6 +294,16 @@ test "a loop is listed from its first field, in the order that they hold each ot
   expect refusal(schema, inline: "C.f1 C.f1") == :inline_loop(places("C.f1"))
 }
 
+test "which of a field's two loops is reported depends on the order of the definitions" {
+  a = linked("A", "b c")
+  b = linked("B", "d")
+  c = linked("C", "d")
+  d = linked("D", "a")
+  all = "A.b A.c B.d C.d D.a"
+  expect refusal(Schema.new([a, b, c, d]), inline: all) == :inline_loop(places("A.c C.d D.a"))
+  expect refusal(Schema.new([c, b, a, d]), inline: all) == :inline_loop(places("B.d D.a A.b"))
+}
+
 // The checksum is of what was first released. No rule picks these loops, but users have seen them.
 test "if a field closes several loops, the one that's reported stays the same" {
   var rng = random.new(1), checksum = u32(0)
@@ -268,6 +332,28 @@ test "places that print alike are told apart" {
   in_record = Place { owner: "a.b", case: none, field: "c" }
   in_case = Place { owner: "a", case: "b", field: "c" }
   expect schema.layout(demanded_inline: [in_record]).pointers == [in_case]
+}
+
+test "a case whose name is empty isn't the same as no case" {
+  schema = Schema.new([variant("V", [case("", [field("f", :named("V"))])])])
+  in_case = Place { owner: "V", case: "", field: "f" }
+  expect schema.pointers().keys() == [in_case] and schema.layout().pointers == [in_case]
+  expect "{in_case}" == "V..f"
+  expect refusal(schema, inline: "V..f") == :inline_loop([in_case])
+
+  problem = refusal(schema, inline: "V.f")
+  expect problem == :unknown_field(Place { ..in_case, case: none })
+  expect "{problem}" == "a demand names the field V.f, which doesn't exist"
+}
+
+test "an option of an empty type still comes after that type" {
+  expect Schema.new(holder_of_nothing()).layout() == Layout {
+    pointers: [],
+    inline: places("Holder.maybe Holder.many"),
+    spare: [],
+    changed: [],
+    order: ["Unit", "Never", "Holder"],
+  }
 }
 
 test "drop_spare leaves a layout with no spare pointers as it is" {

@@ -1,6 +1,6 @@
 // Schemas that several test files use.
 
-import inhabit { Definition, Field, Type, case, field, primitive, record, values, variant }
+import inhabit { Definition, Field, Type, bits, case, field, primitive, record, values, variant }
 import random
 
 pub fn boolean() -> Definition { primitive("Bool", values(2), "false") }
@@ -8,6 +8,16 @@ pub fn boolean() -> Definition { primitive("Bool", values(2), "false") }
 // A record whose fields have the given types, and are named f0, f1 and so on.
 pub fn holding(name: Str, types: [Str]) -> Definition {
   record(name, List.filled_by(types.size, at => field("f{at}", :named(types[at]))))
+}
+
+// Holder can only hold none and an empty list, so it has one value, as Unit does.
+pub fn holder_of_nothing() -> List<Definition> {
+  never_type = Type.named("Never")
+  [
+    record("Holder", [field("maybe", :option(never_type)), field("many", :list(never_type))]),
+    primitive("Unit", bits(0), "()"),
+    variant("Never", []),
+  ]
 }
 
 // T0 is a Bool, and each type up to T`levels` holds the one before it twice.
