@@ -6,7 +6,8 @@ import random
 
 import ./schemas { holder_of_nothing, holding, random_definitions }
 
-// The schema S of the ticket's cases is made of these four.
+// Most tests here use the syntax tree of a small language, which is made of these four types. Expr
+// is on one loop with Sum, and on another with Block.
 fn int() -> Definition { primitive("Int", bits(64), "0") }
 
 fn expr() -> Definition {
@@ -27,7 +28,7 @@ fn block() -> Definition {
 
 fn syntax() -> Schema { Schema.new([int(), expr(), sum(), block()]) }
 
-// The schema E, which is S with both of Sum's fields changed to Int.
+// The syntax tree after both of Sum's fields have changed to Int, so that Sum is on no loop.
 fn edited_syntax() -> Schema {
   flat_sum = record("Sum", [field("left", :named("Int")), field("right", :named("Int"))])
   Schema.new([int(), expr(), flat_sum, block()])
@@ -49,7 +50,7 @@ fn place(text: Str) -> Place {
 // Reads a list such as "Sum.left Expr.add.sum".
 fn places(text: Str) -> List<Place> { text.words().map(word => place(word)) }
 
-// Lays the schema out with S's own layout as what was published.
+// Lays the schema out with the syntax tree's first layout as what was published.
 fn after_syntax(
   schema: Schema,
   demanded_pointers: Str = "",

@@ -3,14 +3,10 @@
 import inhabit { Case, Definition, Field, Layout, Place, Schema, case, field, record, variant }
 import random
 
-import ./pointers { can_lay_out, fields_of, held_directly }
+import ./containment { can_lay_out, fields_of, held_directly, places_of }
 import ./schemas { random_definitions }
 
 data Lists { pointers: List<Place>, inline: List<Place> }
-
-fn places_of(definitions: [Definition]) -> List<Place> {
-  definitions.flat_map(each => fields_of(each)).map(((place, _)) => place)
-}
 
 fn has_loop(definitions: [Definition], inline: [Place]) -> Bool {
   not can_lay_out(definitions, Set.of(places_of(definitions)).difference(Set.of(inline)))

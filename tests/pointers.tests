@@ -1,6 +1,7 @@
-import inhabit { Definition, Field, Place, Schema, Type, case, field, record, variant }
+import inhabit { Definition, Place, Schema, Type, case, field, record, variant }
 import random
 
+import ./containment { can_lay_out, fields_of, held_directly, places_of }
 import ./schemas { boolean, doubling, holding, random_definitions }
 
 fn pointers(definitions: [Definition]) -> Text {
@@ -55,8 +56,8 @@ test "the pointers and their order are those of a plain recursive walk" (seed: u
     var seen = Set<Text>(), going_back = Set<Place>()
     for root in definitions { visit(definitions, [root.name], edit seen, edit going_back) }
 
-    places = definitions.flat_map(each => fields_of(each)).map(((place, _)) => place)
-    expect Schema.new(definitions).pointers().keys() == places.filter(each => going_back.has(each))
+    expected = places_of(definitions).filter(place => going_back.has(place))
+    expect Schema.new(definitions).pointers().keys() == expected
   }
 }
 
@@ -69,40 +70,6 @@ test "every type has a size with the pointers, and some type has none without an
     for removed in chosen {
       expect not can_lay_out(definitions, chosen.filter(place => place != removed))
     }
-  }
-}
-
-// The model. Like a compiler, it gives a type a size once all that the type holds has one.
-pub fn can_lay_out(definitions: [Definition], chosen: Set<Place>) -> Bool {
-  var sized = Set<Text>()
-  for _ in definitions {
-    for definition in definitions {
-      if fields_of(definition).all(((place, type)) => chosen.has(place) or has_size(type, sized)) {
-        sized.add(definition.name)
-      }
-    }
-  }
-
-  sized.size == definitions.size
-}
-
-pub fn fields_of(definition: Definition) -> List<(Place, Type)> {
-  match definition.shape {
-    :primitive(_, _) => []
-    :record(fields) => placed(definition.name, none, fields)
-    :variant(cases) => cases.flat_map(each => placed(definition.name, each.name, each.fields))
-  }
-}
-
-fn placed(owner: Str, case_name: Text?, fields: [Field]) -> List<(Place, Type)> {
-  fields.map(each => (Place { owner, case: case_name, field: each.name }, each.type))
-}
-
-fn has_size(type: Type, sized: Set<Text>) -> Bool {
-  match type {
-    :named(name) => sized.has(name)
-    :option(inner) => has_size(inner, sized)
-    :list(_) => true
   }
 }
 
@@ -121,13 +88,5 @@ fn visit(
     target = held_directly(type) else continue
     if path.has(target) { going_back.add(place) }
     visit(definitions, path + [target], edit seen, edit going_back)
-  }
-}
-
-pub fn held_directly(type: Type) -> Text? {
-  match type {
-    :named(name) => name
-    :option(inner) => held_directly(inner)
-    :list(_) => none
   }
 }
