@@ -2,9 +2,10 @@
 // lists. NOTES.md promises five seconds for all such schemas.
 
 import random
-import tasks
 
-import ./support/graphs { Order, check, check_order, five_seconds, graph_of, long, schema_of }
+import ./support/checks { check, most_types }
+import ./support/graphs { Order, check_order, graph_of, schema_of }
+import ./support/timing { timed_layout }
 
 // Where one of each type's two fields leads.
 type Reach = step(Int) | within(Size) | mirrored(Int) | one_type(Int)
@@ -16,7 +17,7 @@ fn random_reach(edit rng: random.Rng) -> Reach {
     0 => :step(if rng.below(2) == 0 { distance } else { -distance })
     1 => :within(distance)
     2 => :mirrored(distance)
-    else => :one_type(rng.below(long))
+    else => :one_type(rng.below(most_types))
   }
 }
 
@@ -24,7 +25,7 @@ fn target(reach: Reach, owner: Int, edit rng: random.Rng) -> Int {
   match reach {
     :step(distance) => owner + distance
     :within(distance) => owner - distance + rng.below(2 * distance + 1)
-    :mirrored(distance) => long - distance - owner
+    :mirrored(distance) => most_types - distance - owner
     :one_type(type) => type
   }
 }
@@ -34,18 +35,12 @@ fn first_layout(seed: u64) {
   first = if rng.below(2) == 0 { Reach.step(1) } else { random_reach(edit rng) }
   var reaches = [first, random_reach(edit rng)]
   rng.shuffle(edit reaches)
-  graph = graph_of(long, at => reaches.map(reach => target(reach, at, edit rng)))
+  graph = graph_of(most_types, at => reaches.map(reach => target(reach, at, edit rng)))
   schema = schema_of(graph, Order.all[rng.below(Order.all.size)], edit rng)
   drop_spare = rng.below(2) == 0
 
   what = "the first layout from seed {seed}"
-  layout = tasks.isolated(
-    limits: five_seconds,
-    () => schema.layout(drop_spare: drop_spare),
-  ) catch tasks.StopReport(report) {
-    panic("{what}: {report}")
-  }
-
+  layout = timed_layout(what, schema, drop_spare: drop_spare)
   check(layout.pointers == schema.pointers().keys(), "pointers of {what}")
   check(layout.spare.is_empty() and layout.changed.is_empty(), "spare or changed fields of {what}")
   check_order(graph, layout, what)

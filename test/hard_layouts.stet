@@ -2,9 +2,9 @@
 
 import inhabit { Definition, Field, Place, Schema, field, record }
 import random
-import tasks
 
-import ./support/graphs { check, five_seconds, long }
+import ./support/checks { check, most_types }
+import ./support/timing { Lists, timed_layout }
 
 fn option(name: Str, type: Str) -> Field { field(name, :option(:named(type))) }
 fn place(owner: Str, name: Str) -> Place { Place { owner, case: none, field: name } }
@@ -24,7 +24,7 @@ fn loops_of_four() {
       + List.filled_by(size, at => link("D", at, size, [option("a", "A{at}")]))
   )
 
-  layout = tasks.isolated(limits: five_seconds, () => schema.layout())
+  layout = timed_layout("loops of four", schema)
   check(layout.pointers == List.filled_by(size, at => place("D{at}", "a")), "pointers of fours")
   check(layout.spare.is_empty() and layout.changed.is_empty(), "spare or changed fields of fours")
 
@@ -32,11 +32,9 @@ fn loops_of_four() {
   for at in reverse 0..size { order.append(["D{at}", "C{at}", "B{at}", "A{at}"]) }
   check(layout.order == order, "order of fours")
 
+  published = Lists { published_pointers: layout.pointers, published_inline: layout.inline }
   for drop_spare in [false, true] {
-    next = tasks.isolated(limits: five_seconds, () => {
-      schema.layout([], [], layout.pointers, layout.inline, drop_spare)
-    })
-
+    next = timed_layout("published loops of four", schema, published, drop_spare)
     check(next == layout, "next layout of fours")
   }
 }
@@ -56,7 +54,7 @@ fn loops_of_five() {
   }
 
   schema = Schema.new(definitions)
-  layout = tasks.isolated(limits: five_seconds, () => schema.layout())
+  layout = timed_layout("loops of five", schema)
   pointers =
     List.filled_by(size, at => if at == 0 { place("E0", "a") } else { place("A{at}", "b") })
   check(layout.pointers == pointers, "pointers of fives")
@@ -76,33 +74,41 @@ fn crossed_chains() {
   }
 
   schema = Schema.new(definitions)
-  kept = tasks.isolated(limits: five_seconds, () => schema.layout(published_pointers: across))
+  lists = Lists { published_pointers: across }
+  kept = timed_layout("crossed chains", schema, lists)
   check(kept.pointers == across and kept.spare == across, "pointers of crossed chains")
   check(kept.changed.is_empty(), "changed fields of crossed chains")
 
-  dropped = tasks.isolated(limits: five_seconds, () => {
-    schema.layout(published_pointers: across, drop_spare: true)
-  })
-
+  dropped = timed_layout("crossed chains with drop_spare", schema, lists, drop_spare: true)
   check(dropped.pointers.is_empty() and dropped.spare.is_empty(), "pointers left on crossed chains")
   check(dropped.changed == across, "dropped pointers of crossed chains")
 }
 
 fn long_loops() {
-  schema = Schema.new(List.filled_by(long, at => link("T", at, long, [option("first", "T0")])))
-  layout = tasks.isolated(limits: five_seconds, () => schema.layout())
-  check(layout.pointers == List.filled_by(long, at => place("T{at}", "first")), "pointers of loops")
+  schema =
+    Schema.new(List.filled_by(most_types, at => link("T", at, most_types, [option("first", "T0")])))
+  layout = timed_layout("long loops", schema)
+  check(
+    layout.pointers == List.filled_by(most_types, at => place("T{at}", "first")),
+    "pointers of loops",
+  )
   check(layout.spare.is_empty() and layout.changed.is_empty(), "spare or changed fields of loops")
-  check(layout.order == List.filled_by(long, at => "T{long - 1 - at}"), "order of loops")
+  check(
+    layout.order == List.filled_by(most_types, at => "T{most_types - 1 - at}"),
+    "order of loops",
+  )
 }
 
 fn random_pairs() {
   var rng = random.new(1)
-  schema = Schema.new(List.filled_by(long, at => {
-    record("T{at}", [option("a", "T{rng.below(long)}"), option("b", "T{rng.below(long)}")])
+  schema = Schema.new(List.filled_by(most_types, at => {
+    record("T{at}", [
+      option("a", "T{rng.below(most_types)}"),
+      option("b", "T{rng.below(most_types)}"),
+    ])
   }))
 
-  layout = tasks.isolated(limits: five_seconds, () => schema.layout())
+  layout = timed_layout("random pairs", schema)
   check(layout.pointers == schema.pointers().keys(), "pointers of random pairs")
   check(layout.spare.is_empty() and layout.changed.is_empty(), "spare or changed fields of pairs")
 }

@@ -2,17 +2,16 @@
 
 import inhabit { Place }
 import random
-import tasks
 
-import ./support/graphs {
-  Graph, Order, check, check_order, five_seconds, graph_of, long, place, schema_of,
-}
+import ./support/checks { check, most_types }
+import ./support/graphs { Graph, Order, check_order, graph_of, place, schema_of }
+import ./support/timing { Lists, timed_layout }
 
 // Tries empty lists, and then lists that have nothing to do with the order of the definitions.
 fn try_lists(name: Str, graph: Graph, order: Order, edit rng: random.Rng) {
   what = "{name}, defined {order.name}"
   schema = schema_of(graph, order, edit rng)
-  plain = tasks.isolated(limits: five_seconds, () => schema.layout())
+  plain = timed_layout(what, schema)
   check(plain.pointers == schema.pointers().keys() and plain.spare.is_empty(), "pointers of {what}")
 
   // Every type's first field is left as it is, so that the chain stays long.
@@ -27,60 +26,53 @@ fn try_lists(name: Str, graph: Graph, order: Order, edit rng: random.Rng) {
     }
   }
 
-  steered = tasks.isolated(limits: five_seconds, () => schema.layout(pointers, [], [], inline))
+  demands = Lists { demanded_pointers: pointers, published_inline: inline }
+  steered = timed_layout("{what}, with demands", schema, demands)
   check_order(graph, steered, what)
 
   // All but those inline fields were published as pointers, so many loops have several that are
   // spare.
   rest = Set.of(plain.pointers + plain.inline).difference(Set.of(inline)).keys()
-  dropped = tasks.isolated(limits: five_seconds, () => {
-    schema.layout([], [], rest, inline, drop_spare: true)
-  })
-
+  published = Lists { published_pointers: rest, published_inline: inline }
+  dropped = timed_layout("{what}, with drop_spare", schema, published, drop_spare: true)
   check(dropped.spare.is_empty(), "spare pointers of {what}")
   check_order(graph, dropped, what)
 }
 
 fn chains(edit rng: random.Rng) {
-  chain = graph_of(long, at => [at + 1])
-  pairs = graph_of(long, at => if at % 2 == 0 { [at + 1] } else { [at + 1, at - 1] })
-  two_way = graph_of(long, at => [at + 1, at - 1])
+  chain = graph_of(most_types, at => [at + 1])
+  pairs = graph_of(most_types, at => if at % 2 == 0 { [at + 1] } else { [at + 1, at - 1] })
+  two_way = graph_of(most_types, at => [at + 1, at - 1])
   for order in Order.all {
     try_lists("a chain", chain, order, edit rng)
     try_lists("a chain of separate loops", pairs, order, edit rng)
     try_lists("a chain of loops that share types", two_way, order, edit rng)
   }
 
-  overlapping = graph_of(long, at => [at + 1, at - 2])
+  overlapping = graph_of(most_types, at => [at + 1, at - 2])
   try_lists("a chain of loops that share fields", overlapping, :shuffled, edit rng)
 }
 
 // Each pointer runs beside an inline field, with a long way to search both before and after it.
 fn spare_pointers(edit rng: random.Rng) {
-  schema = schema_of(graph_of(long, at => [at + 1, at + 1]), :shuffled, edit rng)
-  pointers = List.filled_by(long - 1, at => place(at, 1))
-  layout = tasks.isolated(limits: five_seconds, () => schema.layout(published_pointers: pointers))
-  check(layout.spare.size == long - 1, "spare pointers of a chain")
+  schema = schema_of(graph_of(most_types, at => [at + 1, at + 1]), :shuffled, edit rng)
+  lists = Lists { published_pointers: List.filled_by(most_types - 1, at => place(at, 1)) }
+  layout = timed_layout("a doubled chain", schema, lists)
+  check(layout.spare.size == most_types - 1, "spare pointers of a chain")
 
-  dropped = tasks.isolated(limits: five_seconds, () => {
-    schema.layout(published_pointers: pointers, drop_spare: true)
-  })
-
+  dropped = timed_layout("a doubled chain with drop_spare", schema, lists, drop_spare: true)
   check(dropped.pointers.is_empty() and dropped.changed == layout.spare, "dropped pointers")
 }
 
 fn long_refusal(edit rng: random.Rng) {
-  schema = schema_of(graph_of(long, at => [(at + 1) % long]), :backward, edit rng)
-  fields = List.filled_by(long, at => place((at + long - 1) % long, 0))
-  is_refused = tasks.isolated(limits: five_seconds, () => {
-    _ = schema.layout(demanded_inline: fields) catch problem {
-      return problem == :inline_loop(fields)
-    }
+  schema = schema_of(graph_of(most_types, at => [(at + 1) % most_types]), :backward, edit rng)
+  fields = List.filled_by(most_types, at => place((at + most_types - 1) % most_types, 0))
+  _ = timed_layout("a closed chain", schema, Lists { demanded_inline: fields }) catch problem {
+    check(problem == :inline_loop(fields), "refusal of a closed chain")
+    return
+  }
 
-    false
-  })
-
-  check(is_refused, "refusal of a long loop")
+  panic("a closed chain wasn't refused")
 }
 
 fn tangles(edit rng: random.Rng) {

@@ -1,39 +1,44 @@
 // Draws schemas in which no type shares loops with more than nine others, and lays each out with
 // lists that are drawn too. NOTES.md promises five seconds for all such schemas.
 
-import inhabit { LayoutProblem, Place }
+import inhabit { Place }
 import random
-import tasks
 
-import ./support/graphs { Graph, check, check_order, graph_of, long, place, schema_of }
+import ./support/checks { check, most_types }
+import ./support/graphs { Graph, check_order, graph_of, place, schema_of }
+import ./support/timing { Lists, timed_layout }
 
 const largest_loop = 10
 
 // Which list a field is in.
 type Wish = nothing | demanded_pointer | demanded_inline | published_pointer | published_inline
 
+fn add_wish(edit lists: Lists, wish: Wish, take field: Place) {
+  match wish {
+    :nothing => {}
+    :demanded_pointer => lists.demanded_pointers.push(field)
+    :demanded_inline => lists.demanded_inline.push(field)
+    :published_pointer => lists.published_pointers.push(field)
+    :published_inline => lists.published_inline.push(field)
+  }
+}
+
 // Returns whether the demands were refused. The types are defined in the graph's order, and a
 // smaller schema gets its share of the five seconds.
 fn is_refused(what: Str, graph: Graph, edit rng: random.Rng, wish: fn(Int, Int) -> Wish) -> Bool {
-  var lists = List.filled(Wish.all.size, List<Place>()), fields = 0
+  var lists = Lists {}, fields = 0
   for owner, targets in graph {
     fields += targets.size
-    for number in 0..targets.size { lists[Int(wish(owner, number))].push(place(owner, number)) }
-  }
-
-  check(graph.size <= long and fields <= 2 * long, "size of {what}")
-  limits = tasks.Limits { cpu: :total(5s * max(graph.size, fields / 2) / long) }
-  schema = schema_of(graph, :forward, edit rng)
-  drop_spare = rng.below(2) == 0
-  layout = tasks.isolated(limits: limits, () => {
-    schema.layout(lists[1], lists[2], lists[3], lists[4], drop_spare)
-  }) catch problem {
-    match problem {
-      LayoutProblem(_) => return true
-      tasks.StopReport(report) => panic("{what}: {report}")
+    for number in 0..targets.size {
+      add_wish(edit lists, wish(owner, number), place(owner, number))
     }
   }
 
+  check(graph.size <= most_types and fields <= 2 * most_types, "size of {what}")
+  schema = schema_of(graph, :forward, edit rng)
+  drop_spare = rng.below(2) == 0
+  size = max(graph.size, fields / 2)
+  layout = timed_layout(what, schema, lists, drop_spare, size) catch _ { return true }
   check_order(graph, layout, what)
   false
 }
@@ -92,7 +97,7 @@ fn lanes(seed: u64, size: Size) {
 fn wide_loop(wish: Wish, outside: Size, edit rng: random.Rng) {
   width = 4 + rng.below(largest_loop - 3)
   graph = graph_of(width + outside, at => {
-    List.filled_by(if at < width { 2 * long / width } else { 0 }, number => {
+    List.filled_by(if at < width { 2 * most_types / width } else { 0 }, number => {
       if number % 2 == 0 or outside == 0 { (at + 1) % width } else { width + rng.below(outside) }
     })
   })
@@ -101,30 +106,41 @@ fn wide_loop(wish: Wish, outside: Size, edit rng: random.Rng) {
   check(is_refused(what, graph, edit rng, (_, _) => wish) == (wish is :demanded_inline), what)
 }
 
+// The `count` types from `first` on, either forward or backward.
+fn run_either_way(first: Int, count: Size, edit rng: random.Rng) -> List<Int> {
+  var types = List.filled_by(count, at => first + at)
+  if rng.below(2) == 0 { types.reverse() }
+  types
+}
+
 // A loop of six, in the middle of a chain of loops of two. Half of all the fields close it.
 fn busy_link(seed: u64, size: Size) {
   var rng = random.new(seed)
-  half = (size - 6) / 2
+  loop_size = 6
+  last = loop_size - 1
+  half = (size - loop_size) / 2
 
-  // The loop's types and the two sides of the chain are defined in any order.
-  var parts = List.filled(6, 1) + [half, half], turns = List.filled_by(8, part => part)
+  // The parts are each of the loop's types, and then the two sides of the chain. They're defined in
+  // any order.
+  left_side = loop_size
+  right_side = loop_size + 1
+  parts = List.filled(loop_size, 1) + [half, half]
+  var turns = List.filled_by(parts.size, part => part)
   rng.shuffle(edit turns)
-  starts = List.filled_by(8, part => turns[..turns.find(part) else 0].sum(each => parts[each]))
+  starts = List.filled_by(parts.size, part => {
+    turns[..turns.find(part) else 0].sum(each => parts[each])
+  })
+
   var graph = List.filled(parts.sum(), List<Int>()), wishes = List.filled(parts.sum(), List<Wish>())
-  for at in 0..6 {
-    count = if at == 5 { 2 * size } else { 1 }
-    graph[starts[at]] = List.filled(count, starts[(at + 1) % 6])
-    wishes[starts[at]] = List.filled(count, if at == 5 { Wish.nothing } else { :published_inline })
+  for at in 0..loop_size {
+    (count, wish) = if at == last { (2 * size, Wish.nothing) } else { (1, Wish.published_inline) }
+    graph[starts[at]] = List.filled(count, starts[(at + 1) % loop_size])
+    wishes[starts[at]] = List.filled(count, wish)
   }
 
   // The fields that are demanded inline lead away from its first type, and toward its last.
-  var sides = [6, 7].map(part => List.filled_by(half, at => starts[part] + at))
-  for edit side in sides {
-    if rng.below(2) == 0 { side.reverse() }
-  }
-
-  left = [starts[0]] + sides[0]
-  right = sides[1] + [starts[5]]
+  left = [starts[0]] + run_either_way(starts[left_side], half, edit rng)
+  right = run_either_way(starts[right_side], half, edit rng) + [starts[last]]
   for at in 0..half {
     for (from, to) in [(left[at], left[at + 1]), (right[at], right[at + 1])] {
       graph[from].push(to)
@@ -164,13 +180,13 @@ fn stacked_chains(has_loop: Bool, edit rng: random.Rng) {
 }
 
 fn main() {
-  for seed in u64(0)..40 { lanes(seed, long / 5) }
-  for seed in u64(40)..43 { lanes(seed, long) }
-  for seed in u64(0)..8 { busy_link(seed, long / 10) }
+  for seed in u64(0)..40 { lanes(seed, most_types / 5) }
+  for seed in u64(40)..43 { lanes(seed, most_types) }
+  for seed in u64(0)..8 { busy_link(seed, most_types / 10) }
 
   var rng = random.new(1)
   for wish in Wish.all {
-    for outside in [0, long - largest_loop] { wide_loop(wish, outside, edit rng) }
+    for outside in [0, most_types - largest_loop] { wide_loop(wish, outside, edit rng) }
   }
 
   for has_loop in [false, true] { stacked_chains(has_loop, edit rng) }

@@ -1,19 +1,13 @@
-// What the scripts that time layouts share.
+// Builds schemas from graphs of numbered types, for the scripts that time layouts.
 
 import inhabit { Layout, Place, Schema, field, record }
 import random
-import tasks
 
-pub const long = 200_000
-pub const five_seconds = tasks.Limits { cpu: :total(5s) }
+import ./checks { check }
 
 // Each type's fields, as the numbers of the types that they hold.
 pub type Graph = List<List<Int>>
 pub type Order = forward | backward | shuffled
-
-pub fn check(holds: Bool, what: Str) {
-  if not holds { panic("wrong {what}") }
-}
 
 // Leaves out the fields that would lead past either end.
 pub fn graph_of(size: Size, targets: fn(Int) -> List<Int>) -> Graph {
