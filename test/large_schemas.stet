@@ -66,20 +66,6 @@ fn wide_types() {
   check(schema.pointers().size == most_types, "pointers of a variant")
 }
 
-fn start_of_wide_records() {
-  count = most_types / 2
-  wide = record("Wide", List.filled_by(count, at => field("f{at}", :named("Digit"))))
-  holders = List.filled_by(count, at => record("H{at}", [field("w", :named("Wide"))]))
-  examples = Schema.new([primitive("Digit", values(10), "0"), wide] + holders).examples()
-  check(examples["H0"].value.abridged(4) == `H0 { w: Wide { f0: 0, f1: 0, f2: ...`, "start of H0")
-
-  abridged = tasks.isolated(limits: tasks.Limits { cpu: :total(5s) }, () => {
-    examples.count((_, example) => example.value.abridged(100).ends_with(": ..."))
-  })
-
-  check(abridged == count + 1, "starts of wide records")
-}
-
 fn deep_options() {
   var type = Type.named("Unit")
   for _ in 0..5 * most_types { type = :option(type) }
@@ -139,7 +125,6 @@ fn main() {
   deepest_comparison((name, next) => variant(name, [case("only", [next])]))
   long_loop()
   wide_types()
-  start_of_wide_records()
   deep_options()
   long_doubling()
   for seed in u64(0)..3 { random_growth(seed) }

@@ -1,5 +1,5 @@
-// Draws schemas in which no type shares loops with more than nine others, and lays each out with
-// lists that are drawn too. NOTES.md promises five seconds for all such schemas.
+// NOTES.md promises five seconds with any lists, for a schema in which no type shares loops with
+// more than nine others. This draws such schemas, and their lists too.
 
 import inhabit { Place }
 import random
