@@ -6,7 +6,9 @@ pub module
 must only panic explicitly
 must terminate
 
-part definitions, values, examples, inhabited, counts, pointers, layout, meaning
+part definitions, values, meaning
+part examples, inhabited, counts
+part fields, pointers, layout, wishes, nesting
 part proofs/examples
 part proofs/instances
 part proofs/inhabited

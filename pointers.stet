@@ -2,9 +2,6 @@
 
 part of inhabit
 
-// A field that stores a value of the type `target` inline.
-type Link { place: Place, target: Text }
-
 // Returns fields whose pointers break every loop of direct containment, in the order that they were
 // defined. None of them can be left out, though another choice may have fewer.
 //
@@ -38,79 +35,6 @@ pub fn Schema.pointers(self) -> Set<Place> {
   }
 
   pointers
-}
-
-fn all_links(shapes: Map<Text, Shape>) -> List<Link> {
-  proved require every _, shape in shapes { has_distinct_names(shape) }
-  claim are_all_links(shapes, result)
-  claim are_in_order(shapes, result)
-
-  var links = List<Link>()
-  for owner, shape in shapes {
-    invariant every link in links { stores_inline(shapes, link.place, link.target) }
-    invariant are_in_order(shapes, links)
-      and every link in links { not _rest.has(link.place.owner) }
-    invariant every link: Link {
-      if stores_inline(shapes, link.place, link.target) and not _rest.has(link.place.owner) {
-        links.has(link)
-      }
-    }
-
-    links.append(shape_links(owner, shape))
-  }
-
-  links
-}
-
-fn shape_links(owner: Text, shape: Shape) -> List<Link> {
-  proved require has_distinct_names(shape)
-  claim are_in_order_within(shape, result)
-  claim every link: Link {
-    result.has(link)
-      == (link.place.owner == owner and has_inline_field(shape, link.place, link.target))
-  }
-
-  match shape {
-    :primitive(_, _) => []
-    :record(fields) => field_links(owner, none, fields)
-    :variant(cases) => {
-      var links = List<Link>()
-      for at, case in cases {
-        invariant are_in_order_within(shape, links)
-        invariant every link in links { case_position(shape, link.place) < at }
-        invariant every link: Link {
-          links.has(link)
-            == (link.place.owner == owner
-              and has_inline_field(shape, link.place, link.target)
-              and case_position(shape, link.place) < at)
-        }
-
-        links.append(field_links(owner, case.name, case.fields))
-      }
-
-      links
-    }
-  }
-}
-
-fn field_links(owner: Text, case: Text?, fields: [Field]) -> List<Link> {
-  proved require are_distinct(fields.map(field => field.name))
-  claim every j in 0..result.size {
-    every i in 0..j {
-      field_position(fields, result[i].place) < field_position(fields, result[j].place)
-    }
-  }
-
-  claim every link: Link {
-    result.has(link)
-      == (link.place.owner == owner and link.place.case == case and any field in fields {
-        field.name == link.place.field and is_inline(field.type, link.target)
-      })
-  }
-
-  fields.filter_map(field => {
-    Link { target: try field.type.inline_name(), place: Place { owner, case, field: field.name } }
-  })
 }
 
 fn containment_graph(shapes: Map<Text, Shape>, links: [Link]) -> walk.Graph {
@@ -163,17 +87,4 @@ fn links_going_back(links: [Link], order: Map<Text, Size>) -> Set<Place> {
   }
 
   places
-}
-
-// An option stores its value inline, while a list already keeps its items behind a pointer.
-fn Type.inline_name(self) -> Str? {
-  claim every name: Text {
-    is_inline(self, name) == (result is some(found) and found == name)
-  }
-
-  match self {
-    :named(name) => name
-    :option(inner) => inner.inline_name()
-    :list(_) => none
-  }
 }
