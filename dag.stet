@@ -44,6 +44,9 @@ pub type Dag {
 
 type Ends = (Size, Size)
 
+// An edge is refused if it would close a loop, which `loop_closed_by` can then find.
+pub type Verdict = accepted | refused
+
 // Makes a graph with no edges, which can later be offered any of those that are expected.
 pub fn Dag.new(node_count: Size, expected: [Edge]) -> Dag {
   proved require every edge in expected { edge.from < node_count and edge.to < node_count }
@@ -72,37 +75,38 @@ fn groups_of(node_count: Size, edges: [Edge]) -> List<u32> {
   List.filled(node_count, u32(0))
 }
 
-// Adds the edge, unless it would close a loop. Returns whether it did add it.
-pub fn Dag.add(edit self, edge: Edge) -> Bool {
+// Adds the edge, unless it would close a loop.
+pub fn Dag.add(edit self, edge: Edge) -> Verdict {
   proved require @expects(edge)
   claim @has_same_groups(old self)
   claim every other: Edge {
-    @has(other) == ((old self).has(other) or (other == edge and result))
+    @has(other) == ((old self).has(other) or (other == edge and result is :accepted))
   }
 
-  claim result or @blocks(edge)
+  claim if result is :refused { @would_close_loop(edge) }
 
-  if not @make_way(edge) { return false }
+  if @make_way(edge) is :refused { return :refused }
   if @is_inside_group(edge) and @joined.add((edge.from, edge.to)) { @searched.hold(edge) }
   @outgoing[edge.from].push(edge)
-  true
+  :accepted
 }
 
-// Answers as `add` would, but only moves the levels to suit the edge.
-pub fn Dag.make_way(edit self, edge: Edge) -> Bool {
+// Answers as `add` would, but doesn't add the edge. It moves the levels to suit an edge that's
+// accepted, and remembers the ends of one that's refused, so that they aren't searched again.
+pub fn Dag.make_way(edit self, edge: Edge) -> Verdict {
   proved require @expects(edge)
   claim @has_same_groups(old self) and @has_same_edges(old self)
-  claim if result { @rises(edge) } else { @blocks(edge) }
+  claim if result is :accepted { @rises(edge) } else { @would_close_loop(edge) }
 
-  if not @is_inside_group(edge) { return true }
+  if not @is_inside_group(edge) { return :accepted }
   if @refused.has((edge.from, edge.to)) {
-    proof refused_ends_block(self, edge)
-    return false
+    proof refused_ends_close_loop(self, edge)
+    return :refused
   }
 
-  if @searched.make_way(edge) is none { return true }
+  if @searched.make_way(edge) is :accepted { return :accepted }
   @refused.add((edge.from, edge.to))
-  false
+  :refused
 }
 
 fn Dag.is_inside_group(self, edge: Edge) -> Bool {
@@ -147,6 +151,6 @@ pub spec fn Dag.is_loop_with(self, first: Edge, edges: [Edge]) -> Bool {
     and every i in 1..edges.size { @has(edges[i]) and edges[i - 1].to == edges[i].from }
 }
 
-pub spec fn Dag.blocks(self, edge: Edge) -> Bool {
+pub spec fn Dag.would_close_loop(self, edge: Edge) -> Bool {
   any edges: List<Edge> { @is_loop_with(edge, edges) }
 }

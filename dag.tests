@@ -25,9 +25,9 @@ test "edges are refused just as they would be with no groups" (seed: u64) {
     var dag = Dag.new(size, edges), whole = Leveled.new(size)
     for edge in edges {
       if rng.below(4) > 0 {
-        expect dag.add(edge) == (whole.add(edge) is none)
+        expect (dag.add(edge) is :accepted) == (whole.add(edge) is :accepted)
       } else {
-        expect dag.make_way(edge) == (whole.make_way(edge) is none)
+        expect (dag.make_way(edge) is :accepted) == (whole.make_way(edge) is :accepted)
       }
     }
   }
@@ -36,15 +36,15 @@ test "edges are refused just as they would be with no groups" (seed: u64) {
 test "a refused edge's loop begins with the edge" {
   edges = edges_of([(3, 2), (2, 1), (1, 0), (0, 2)])
   var dag = Dag.new(4, edges)
-  for edge in edges[..3] { expect dag.add(edge) }
-  expect not dag.add(edges[3])
+  for edge in edges[..3] { expect dag.add(edge) is :accepted }
+  expect dag.add(edges[3]) is :refused
   expect dag.loop_closed_by(edges[3]) == [edges[3], edges[1], edges[2]]
 }
 
 test "a node is listed after all that it leads to, and otherwise as early as its number allows" {
   edges = edges_of([(0, 3), (0, 2), (2, 4), (0, 2)])
   var dag = Dag.new(5, edges)
-  for edge in edges { expect dag.add(edge) }
+  for edge in edges { expect dag.add(edge) is :accepted }
 
   expect dag.ends_first().keys() == [1, 3, 4, 2, 0]
   expect Dag.new(0, []).ends_first().is_empty()

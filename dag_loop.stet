@@ -11,15 +11,17 @@ const max_steps = 4_000_000
 // this one, and it mustn't change between releases. So it's the one that's found with no groups,
 // unless that takes too long.
 pub fn Dag.loop_closed_by(self, edge: Edge) -> List<Edge> {
-  proved require @expects(edge), @blocks(edge)
+  proved require @expects(edge), @would_close_loop(edge)
   claim @is_loop_with(edge, result)
 
   var search = @without_groups() else @searched
   prove @is_followed_by(search, edge)
-  search.make_way(edge) else {
+  :refused(edges) = search.make_way(edge) else {
     proof search_finds_loop(self, search, edge)
     never
   }
+
+  edges
 }
 
 // Gives all the edges to a new search, or returns none if that takes more than `max_steps`.
@@ -35,7 +37,7 @@ fn Dag.without_groups(self) -> Leveled? {
         whole.has(other) == (@has(other) and (other.from < node or edges[..at].has(other)))
       }
 
-      proof held_edge_is_not_blocked(self, edge)
+      proof held_edge_closes_no_loop(self, edge)
       _ = whole.add(edge)
       if whole.steps > max_steps { return none }
     }

@@ -14,6 +14,9 @@ part proofs/leveled
 // The id is the caller's, to tell apart edges that join the same nodes.
 pub data Edge { id: Size, from: Size, to: Size }
 
+// An edge is refused if it would close a loop, which is listed beginning with that edge.
+pub type Verdict = accepted | refused(List<Edge>)
+
 pub type Leveled {
   levels: List<Level>,
   outgoing: List<List<Edge>>,
@@ -60,19 +63,19 @@ pub fn Leveled.new(node_count: Size) -> Leveled {
   Leveled { levels: List.filled(node_count, 0), outgoing: no_edges, incoming: no_edges }
 }
 
-// Adds the edge, unless it would close a loop. Then it returns that loop, beginning with the edge.
-pub fn Leveled.add(edit self, edge: Edge) -> List<Edge>? {
+// Adds the edge, unless it would close a loop.
+pub fn Leveled.add(edit self, edge: Edge) -> Verdict {
   proved require @fits(edge)
   claim @size() == (old self).size()
   claim every other: Edge {
-    @has(other) == ((old self).has(other) or (other == edge and result is none))
+    @has(other) == ((old self).has(other) or (other == edge and result is :accepted))
   }
 
-  claim if result is some(edges) { @is_loop_with(edge, edges) }
+  claim if result is :refused(edges) { @is_loop_with(edge, edges) }
 
-  if @make_way(edge) is some(edges) { return edges }
-  @hold(edge)
-  none
+  verdict = @make_way(edge)
+  if verdict is :accepted { @hold(edge) }
+  verdict
 }
 
 // Adds an edge that the levels already suit.
@@ -85,14 +88,14 @@ pub fn Leveled.hold(edit self, edge: Edge) {
   @incoming[edge.to].push(edge)
 }
 
-// Answers as `add` would, but only moves the levels to suit the edge.
-pub fn Leveled.make_way(edit self, edge: Edge) -> List<Edge>? {
+// Answers as `add` would, and moves the levels to suit an edge that's accepted, but doesn't add it.
+pub fn Leveled.make_way(edit self, edge: Edge) -> Verdict {
   proved require @fits(edge)
   claim @has_same_edges(old self)
-  claim if result is some(edges) { @is_loop_with(edge, edges) } else { @rises(edge) }
+  claim if result is :refused(edges) { @is_loop_with(edge, edges) } else { @rises(edge) }
 
-  if edge.from == edge.to { return [edge] }
-  if @levels[edge.from] < @levels[edge.to] { return none }
+  if edge.from == edge.to { return :refused([edge]) }
+  if @levels[edge.from] < @levels[edge.to] { return :accepted }
 
   var ahead = Search.new(self, :forward, edge.to), behind = Search.new(self, :backward, edge.from)
   loop {
@@ -113,7 +116,7 @@ pub fn Leveled.make_way(edit self, edge: Edge) -> List<Edge>? {
       @push_on(ahead, spacing)
       @push_on(behind, spacing)
       @steps = @steps.saturating_add(ahead.edges_followed + behind.edges_followed)
-      return none
+      return :accepted
     }
 
     met = if ahead.goes_before(behind, self) {
@@ -123,7 +126,7 @@ pub fn Leveled.make_way(edit self, edge: Edge) -> List<Edge>? {
     }
 
     if met is some(node) {
-      return [edge] + ahead.trail(self, node).reversed() + behind.trail(self, node)
+      return :refused([edge] + ahead.trail(self, node).reversed() + behind.trail(self, node))
     }
   }
 }

@@ -26,8 +26,8 @@ fn check_random_edges(edit graph: Leveled, edit rng: random.Rng) {
     closes_loop = leads_to(kept, edge.to, edge.from)
     should_add = rng.below(4) > 0
     answer = if should_add { graph.add(edge) } else { graph.make_way(edge) }
-    expect (answer is not none) == closes_loop
-    if answer is some(edges) {
+    expect (answer is :refused(_)) == closes_loop
+    if answer is :refused(edges) {
       expect edges[0] == edge and kept.count(each => edges.has(each)) == edges.size - 1
       expect edges.map(step => step.to) == edges[1..].map(step => step.from) + [edge.from]
     } else if should_add {
@@ -42,13 +42,13 @@ test "an edge that would close a loop is refused, and the loop is returned" {
   var graph = Leveled.new(3)
   first = Edge { id: 0, from: 2, to: 1 }
   second = Edge { id: 1, from: 1, to: 0 }
-  expect graph.add(second) is none
-  expect graph.add(first) is none
+  expect graph.add(second) is :accepted
+  expect graph.add(first) is :accepted
   back = Edge { id: 2, from: 0, to: 2 }
-  expect graph.add(back) == [back, first, second]
+  expect graph.add(back) == :refused([back, first, second])
   own = Edge { id: 3, from: 1, to: 1 }
-  expect graph.add(own) == [own]
-  expect graph.add(Edge { id: 4, from: 2, to: 0 }) is none
+  expect graph.add(own) == :refused([own])
+  expect graph.add(Edge { id: 4, from: 2, to: 0 }) is :accepted
 }
 
 test "edges are refused just when a plain search finds a way back" (seed: u64) {
@@ -77,6 +77,6 @@ test "room is found for any number of nodes between the same two" {
     .flat_map(pair => pair)
 
   var graph = Leveled.new(502)
-  for edge in edges { expect graph.add(edge) is none }
+  for edge in edges { expect graph.add(edge) is :accepted }
   expect graph.rises_along(edges)
 }

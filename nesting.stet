@@ -78,7 +78,7 @@ fn Nesting.hold_by_rank(edit self, shapes: Map<Text, Shape>, ranks: [Rank?]) -> 
   proved require @is_of(shapes), @expects_all(), ranks.size == @links.size
   proved require every edge: Edge { not @dag.has(edge) }
   claim @is_of(shapes) and @expects_all() and @links == old @links
-  claim if succeeds { @blocks(ranks, result) }
+  claim if succeeds { @are_closers(ranks, result) }
   claim if succeeds { @holds_the_rest(ranks, result) }
 
   claim if fails problem {
@@ -93,7 +93,7 @@ fn Nesting.hold_by_rank(edit self, shapes: Map<Text, Shape>, ranks: [Rank?]) -> 
   var closers = Set<Place>()
   for rank in 0..last_rank + 1 {
     for next, edge in @edges {
-      invariant @is_of(shapes) and @expects_all() and @blocks(ranks, closers)
+      invariant @is_of(shapes) and @expects_all() and @are_closers(ranks, closers)
       invariant every held: Edge {
         if @dag.has(held) { is_before(ranks, held.id, rank, next) }
       }
@@ -102,8 +102,8 @@ fn Nesting.hold_by_rank(edit self, shapes: Map<Text, Shape>, ranks: [Rank?]) -> 
         if is_before(ranks, id, rank, next) { @dag.has(@edges[id]) or closers.has(link.place) }
       }
 
-      if ranks[next] != rank or @dag.add(edge) { continue }
-      prove is_blocked(@dag, ranks, edge, rank)
+      if ranks[next] != rank or @dag.add(edge) is :accepted { continue }
+      prove yields_to_earlier(@dag, ranks, edge, rank)
       if rank == demanded_rank {
         fail :inline_loop(@loop_fields(shapes, @dag.loop_closed_by(edge)))
       }
@@ -129,8 +129,8 @@ fn Nesting.hold_all_but(edit self, shapes: Map<Text, Shape>, pointers: Set<Place
     }
 
     if pointers.has(link.place) { continue }
-    if not @dag.add(@edges[id]) {
-      proof blocked_edge_gives_loop(shapes, self, chosen, @edges[id])
+    if @dag.add(@edges[id]) is :refused {
+      proof refused_edge_gives_loop(shapes, self, chosen, @edges[id])
     }
   }
 }
@@ -160,10 +160,10 @@ fn Nesting.needed_among(
     }
 
     if not pointers.has(link.place) or known.has(link.place) { continue }
-    if @dag.make_way(@edges[id]) {
+    if @dag.make_way(@edges[id]) is :accepted {
       proof rising_has_no_loop(shapes, self, chosen.without(link.place))
     } else {
-      proof blocked_edge_gives_loop(shapes, self, chosen.without(link.place), @edges[id])
+      proof refused_edge_gives_loop(shapes, self, chosen.without(link.place), @edges[id])
       known.add(link.place)
     }
   }

@@ -18,16 +18,16 @@ spec fn has_way_back(searched: Leveled, ends: Ends) -> Bool {
 }
 
 // An edge can take the place of another with the same ends, in that one's loop.
-proof fn refused_ends_block(dag: Dag, edge: Edge) {
+proof fn refused_ends_close_loop(dag: Dag, edge: Edge) {
   require has_way_back(dag.searched, (edge.from, edge.to))
-  claim dag.blocks(edge)
+  claim dag.would_close_loop(edge)
 
   prove every edges: List<Edge> {
     if edges.size > 0
         and edges[0].from == edge.from
         and edges[0].to == edge.to
         and dag.searched.is_loop_with(edges[0], edges) {
-      dag.blocks(edge)
+      dag.would_close_loop(edge)
     }
   } by {
     prove dag.is_loop_with(edge, edges.with_item_at(0, edge))

@@ -2,7 +2,7 @@
 
 part of dag
 
-proof fn held_edge_is_not_blocked(dag: Dag, edge: Edge) {
+proof fn held_edge_closes_no_loop(dag: Dag, edge: Edge) {
   require dag.has(edge)
   claim every edges: List<Edge> { not dag.is_loop_with(edge, edges) } by {
     if dag.is_loop_with(edge, edges) { loop_is_simple(dag, edge, edges) }
@@ -23,7 +23,7 @@ spec fn Dag.is_followed_by(self, search: Leveled, first: Edge) -> Bool {
 
 // A loop stays in one group, so the search's levels rise along all the rest of it.
 proof fn search_finds_loop(dag: Dag, search: Leveled, first: Edge) {
-  require dag.expects(first), dag.blocks(first), dag.is_followed_by(search, first)
+  require dag.expects(first), dag.would_close_loop(first), dag.is_followed_by(search, first)
   claim not search.rises(first)
 
   prove every edges: List<Edge> {

@@ -53,7 +53,7 @@ spec fn is_before(ranks: [Rank?], id: Int, rank: Int, next: Int) -> Bool {
 }
 
 // The edge would close a loop with edges of the graph that had their turns before it.
-spec fn is_blocked(graph: Dag, ranks: [Rank?], edge: Edge, rank: Int) -> Bool {
+spec fn yields_to_earlier(graph: Dag, ranks: [Rank?], edge: Edge, rank: Int) -> Bool {
   any edges: List<Edge> {
     graph.is_loop_with(edge, edges) and follow_earlier(ranks, edges, rank)
   }
@@ -64,13 +64,13 @@ spec fn follow_earlier(ranks: [Rank?], edges: [Edge], rank: Int) -> Bool {
 }
 
 // Each of the places has a link that was refused, and wasn't demanded.
-spec fn Nesting.blocks(self, ranks: [Rank?], places: Set<Place>) -> Bool {
+spec fn Nesting.are_closers(self, ranks: [Rank?], places: Set<Place>) -> Bool {
   @edges.size == @links.size and ranks.size == @links.size and every place in places {
     any id, link in @links {
       link.place == place
         and ranks[id] is some(rank)
         and rank != demanded_rank
-        and is_blocked(@dag, ranks, @edges[id], rank)
+        and yields_to_earlier(@dag, ranks, @edges[id], rank)
     }
   }
 }
@@ -160,7 +160,7 @@ proof fn closers_are_out(
   ranks: [Rank?],
   closers: Set<Place>,
 ) {
-  require nesting.is_of(shapes), nesting.blocks(ranks, closers)
+  require nesting.is_of(shapes), nesting.are_closers(ranks, closers)
   claim every id, link in nesting.links {
     if closers.has(link.place) { not nesting.dag.has(nesting.edges[id]) }
   }
@@ -221,7 +221,7 @@ proof fn choice_is_sound(
   spec chosen = SpecSet.of(choice.pointers.keys())
 
   require nesting.is_of(shapes), are_ranked(nesting.links, ranks, wishes, ranking)
-  require nesting.blocks(ranks, choice.closers), nesting.holds_the_rest(ranks, choice.closers)
+  require nesting.are_closers(ranks, choice.closers), nesting.holds_the_rest(ranks, choice.closers)
   require choice.is_complete(shapes, wishes)
 
   claim choice.is_sound(shapes, wishes, ranking) and nesting.follows(chosen)
@@ -278,7 +278,7 @@ proof fn closer_has_loop(
   require nesting.is_of(shapes),
     nesting.follows(pointers),
     are_ranked(nesting.links, ranks, wishes, ranking)
-  require nesting.blocks(ranks, closers), closers.has(place)
+  require nesting.are_closers(ranks, closers), closers.has(place)
   claim closes_loop(shapes, pointers, ranking, place)
 
   prove every id, link in nesting.links {
@@ -318,13 +318,13 @@ proof fn loop_needs_pointer(shapes: Map<Text, Shape>, pointers: SpecSet<Place>, 
 }
 
 // If neither a refused edge nor any that the graph has is given a pointer, they make a loop.
-proof fn blocked_edge_gives_loop(
+proof fn refused_edge_gives_loop(
   shapes: Map<Text, Shape>,
   nesting: Nesting,
   pointers: SpecSet<Place>,
   first: Edge,
 ) {
-  require nesting.is_of(shapes), nesting.knows(first), nesting.dag.blocks(first)
+  require nesting.is_of(shapes), nesting.knows(first), nesting.dag.would_close_loop(first)
   require every id, link in nesting.links {
     if id == first.id or nesting.dag.has(nesting.edges[id]) { not pointers.has(link.place) }
   }
