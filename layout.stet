@@ -75,12 +75,13 @@ pub fn Schema.layout(
     every place in published_pointers { demanded_inline.has(place) or not result.inline.has(place) }
   }
 
-  spec ranking = Ranking {
-    demanded: Set.of(demanded_inline),
-    published: Set.of(published_inline),
-    usual_pointers: @pointers(),
-    droppable: if drop_spare { Set.of(published_pointers) } else { Set() },
-  }
+  spec ranking = ranking_for(
+    Set.of(demanded_inline),
+    Set.of(published_pointers),
+    Set.of(published_inline),
+    @pointers(),
+    drop_spare,
+  )
 
   claim if succeeds {
     every place in result.pointers {

@@ -341,11 +341,34 @@ pub spec data Ranking {
   droppable: Set<Place> = Set(),
 }
 
+// The ranking for a call of `layout`.
+internal spec fn ranking_for(
+  demanded_inline: Set<Place>,
+  published_pointers: Set<Place>,
+  published_inline: Set<Place>,
+  usual_pointers: Set<Place>,
+  drop_spare: Bool,
+) -> Ranking {
+  Ranking {
+    demanded: demanded_inline,
+    published: published_inline,
+    usual_pointers,
+    droppable: if drop_spare { published_pointers } else { Set() },
+  }
+}
+
+// The order of the ranks, for claims and proofs. The code has its own, which is checked against it.
+internal const demanded_rank = 0
+internal const published_rank = 1
+internal const usually_inline_rank = 2
+internal const usual_pointer_rank = 3
+internal const droppable_rank = 4
+
 pub spec fn Ranking.of(self, place: Place) -> Int {
-  if @demanded.has(place) { return 0 }
-  if @published.has(place) { return 1 }
-  if @droppable.has(place) { return 4 }
-  if not @usual_pointers.has(place) { 2 } else { 3 }
+  if @demanded.has(place) { return demanded_rank }
+  if @published.has(place) { return published_rank }
+  if @droppable.has(place) { return droppable_rank }
+  if not @usual_pointers.has(place) { usually_inline_rank } else { usual_pointer_rank }
 }
 
 // Within a rank, the field that's defined first comes first.

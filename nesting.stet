@@ -42,13 +42,7 @@ fn Nesting.choose(
   wishes: Wishes,
   usual_pointers: Set<Place>,
 ) -> Choice fails LayoutProblem {
-  spec ranking = Ranking {
-    demanded: wishes.demanded_inline,
-    published: wishes.published_inline,
-    usual_pointers,
-    droppable: if wishes.drop_spare { wishes.published_pointers } else { Set() },
-  }
-
+  spec ranking = wishes.ranking(usual_pointers)
   proved require @is_of(shapes), @expects_all(), every edge: Edge { not @dag.has(edge) }
   proved require every place: Place { places.has(place) == is_field(shapes, place) }
   claim @is_of(shapes) and @expects_all()
@@ -86,25 +80,25 @@ fn Nesting.hold_by_rank(edit self, shapes: Map<Text, Shape>, ranks: [Rank?]) -> 
       and is_field_loop(shapes, fields)
       and fields.all_distinct(place => place)
       and every place in fields {
-        any id, link in @links { link.place == place and is_within(ranks, id, demanded_rank) }
+        any id, link in @links { link.place == place and ranks[id] is some(:demanded) }
       }
   }
 
   var closers = Set<Place>()
-  for rank in 0..last_rank + 1 {
+  for turn, rank in Rank.all {
     for next, edge in @edges {
       invariant @is_of(shapes) and @expects_all() and @are_closers(ranks, closers)
       invariant every held: Edge {
-        if @dag.has(held) { is_before(ranks, held.id, rank, next) }
+        if @dag.has(held) { is_before(ranks, held.id, turn, next) }
       }
 
       invariant every id, link in @links {
-        if is_before(ranks, id, rank, next) { @dag.has(@edges[id]) or closers.has(link.place) }
+        if is_before(ranks, id, turn, next) { @dag.has(@edges[id]) or closers.has(link.place) }
       }
 
       if ranks[next] != rank or @dag.add(edge) is :accepted { continue }
-      prove yields_to_earlier(@dag, ranks, edge, rank)
-      if rank == demanded_rank {
+      prove yields_to_earlier(@dag, ranks, edge, turn)
+      if rank is :demanded {
         fail :inline_loop(@loop_fields(shapes, @dag.loop_closed_by(edge)))
       }
 

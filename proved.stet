@@ -1,8 +1,9 @@
 // What a generator can rely on across several calls. These functions are only here to be proved.
 
 import ./inhabit {
-  Layout, LayoutProblem, Place, Ranking, Schema, Shape, choices_agree, closes_loop,
-  fields_give_loop, has_loop, is_field, is_field_loop, is_loop, reason_carries_over, stores_inline,
+  Layout, LayoutProblem, Place, Ranking, Schema, Shape, choices_agree, closes_loop, droppable_rank,
+  published_rank, ranking_for, fields_give_loop, has_loop, is_field, is_field_loop, is_loop,
+  reason_carries_over, stores_inline,
 }
 
 // If a layout is published, the demands are kept and the schema only grows, the next layout isn't
@@ -71,12 +72,13 @@ fn is_kept(
   claim if fits(schema.shapes, first) { succeeds and result }
 
   next = schema.layout(demanded_pointers, demanded_inline, first.pointers, first.inline, drop_spare)
-  spec ranking = Ranking {
-    demanded: Set.of(demanded_inline),
-    published: Set.of(first.inline),
-    usual_pointers: schema.pointers(),
-    droppable: if drop_spare { Set.of(first.pointers) } else { Set() },
-  }
+  spec ranking = ranking_for(
+    Set.of(demanded_inline),
+    Set.of(first.pointers),
+    Set.of(first.inline),
+    schema.pointers(),
+    drop_spare,
+  )
 
   prove if fits(schema.shapes, first) {
     every place in first.inline { not next.pointers.has(place) }
@@ -122,19 +124,21 @@ pub fn dropping_takes_just_the_spare(
   spec shapes = schema.shapes
   spec kept = SpecSet.of(off.pointers)
   spec left = SpecSet.of(on.pointers)
-  spec plain = Ranking {
-    demanded: Set.of(demanded_inline),
-    published: Set.of(published_inline),
-    usual_pointers: schema.pointers(),
-  }
+  spec ranking = ranking_for(
+    Set.of(demanded_inline),
+    Set.of(published_pointers),
+    Set.of(published_inline),
+    schema.pointers(),
+    drop_spare: true,
+  )
 
-  spec ranking = Ranking { ..plain, droppable: Set.of(published_pointers) }
+  spec plain = Ranking { ..ranking, droppable: Set() }
   prove every place: Place {
     if is_field(shapes, place) and not kept.has(place) { ranking.of(place) == plain.of(place) }
   }
 
   prove every place in off.pointers {
-    if ranking.of(place) < 4 and not demanded_pointers.has(place) {
+    if ranking.of(place) < droppable_rank and not demanded_pointers.has(place) {
       closes_loop(shapes, kept, ranking, place)
     }
   } by {
@@ -146,13 +150,13 @@ pub fn dropping_takes_just_the_spare(
   prove every place: Place {
     if left.has(place) { kept.has(place) }
   } by {
-    if ranking.of(place) < 4 {
+    if ranking.of(place) < droppable_rank {
       choices_agree(shapes, ranking, demanded_pointers, left, kept, place)
     }
   }
 
   prove every place in rest { left.has(place) } by {
-    if ranking.of(place) < 4 {
+    if ranking.of(place) < droppable_rank {
       choices_agree(shapes, ranking, demanded_pointers, kept, left, place)
     } else if not left.has(place) and not off.spare.has(place) {
       fewer_pointers_keep_loop(shapes, kept.without(place), left)
@@ -178,12 +182,8 @@ pub fn plain_layout_has_usual_pointers(schema: Schema, place: Place) -> Bool fai
 
   layout = schema.layout()
   usual = schema.pointers()
-  spec ranking = Ranking {
-    demanded: Set.of<Place>([]),
-    published: Set.of<Place>([]),
-    usual_pointers: usual,
-  }
-
+  spec nothing = Set.of<Place>([])
+  spec ranking = ranking_for(nothing, nothing, nothing, usual, drop_spare: false)
   proof usual_pointers_suffice(schema.shapes, ranking, SpecSet.of(layout.pointers))
   layout.pointers.has(place) == usual.has(place)
 }
@@ -273,7 +273,7 @@ proof fn early_ranks_close_no_loop(
   inline: [Place],
 ) {
   require has_no_loop_among(shapes, inline),
-    every place: Place { inline.has(place) == (ranking.of(place) <= 1) }
+    every place: Place { inline.has(place) == (ranking.of(place) <= published_rank) }
   claim every place in inline { not closes_loop(shapes, pointers, ranking, place) }
 }
 

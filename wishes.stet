@@ -10,11 +10,13 @@ type Wishes {
   drop_spare: Bool,
 }
 
-// Where fields would form a loop, those with a lower rank stay inline.
-type Rank = Int where 0 <= it <= last_rank
-
-const demanded_rank = 0
-const last_rank = 4
+// Where fields would form a loop, those whose rank comes earlier here stay inline.
+type Rank =
+  | demanded        // It's demanded inline.
+  | published       // It was published inline.
+  | usually_inline  // `pointers()` leaves it inline.
+  | usual_pointer   // `pointers()` gives it a pointer.
+  | droppable       // It was published as a pointer, and `drop_spare` is on.
 
 fn Wishes.check(self, places: [Place]) fails LayoutProblem {
   claim if succeeds {
@@ -65,10 +67,10 @@ fn Wishes.keeps_pointer(self, place: Place) -> Bool {
 // so that dropping it can't cost another field a pointer.
 fn Wishes.rank(self, place: Place, usual_pointers: Set<Place>) -> Rank? {
   if @keeps_pointer(place) { return none }
-  if @demanded_inline.has(place) { return demanded_rank }
-  if @published_inline.has(place) { return 1 }
-  if @drop_spare and @published_pointers.has(place) { return last_rank }
-  if usual_pointers.has(place) { 3 } else { 2 }
+  if @demanded_inline.has(place) { return :demanded }
+  if @published_inline.has(place) { return :published }
+  if @drop_spare and @published_pointers.has(place) { return :droppable }
+  if usual_pointers.has(place) { :usual_pointer } else { :usually_inline }
 }
 
 fn Wishes.is_change(self, place: Place, has_pointer: Bool) -> Bool {

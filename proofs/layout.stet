@@ -44,7 +44,7 @@ spec fn Nesting.follows(self, pointers: SpecSet<Place>) -> Bool {
 }
 
 spec fn is_within(ranks: [Rank?], id: Int, limit: Int) -> Bool {
-  0 <= id < ranks.size and ranks[id] is some(rank) and rank <= limit
+  0 <= id < ranks.size and ranks[id] is some(rank) and Int(rank) <= limit
 }
 
 // The link has its turn before the one at `next` would, in this rank.
@@ -69,8 +69,8 @@ spec fn Nesting.are_closers(self, ranks: [Rank?], places: Set<Place>) -> Bool {
     any id, link in @links {
       link.place == place
         and ranks[id] is some(rank)
-        and rank != demanded_rank
-        and yields_to_earlier(@dag, ranks, @edges[id], rank)
+        and rank is not :demanded
+        and yields_to_earlier(@dag, ranks, @edges[id], Int(rank))
     }
   }
 }
@@ -184,10 +184,15 @@ spec fn Nesting.holds_the_rest(self, ranks: [Rank?], closers: Set<Place>) -> Boo
   }
 }
 
+spec fn Wishes.ranking(self, usual_pointers: Set<Place>) -> Ranking {
+  ranking_for(@demanded_inline, @published_pointers, @published_inline, usual_pointers, @drop_spare)
+}
+
+// The code's ranks are in the order that `Ranking.of` gives.
 spec fn are_ranked(links: [Link], ranks: [Rank?], wishes: Wishes, ranking: Ranking) -> Bool {
   ranks.size == links.size and every id, link in links {
     if ranks[id] is some(rank) {
-      rank == ranking.of(link.place) and not wishes.keeps_pointer(link.place)
+      Int(rank) == ranking.of(link.place) and not wishes.keeps_pointer(link.place)
     } else {
       wishes.keeps_pointer(link.place)
     }
@@ -248,7 +253,8 @@ proof fn usual_choice_is_sound(
 
   require wishes.is_empty(), identical(choice.closers, choice.pointers)
   require every place: Place {
-    ranking.of(place) == if choice.pointers.has(place) { 3 } else { 2 }
+    ranking.of(place)
+      == if choice.pointers.has(place) { usual_pointer_rank } else { usually_inline_rank }
   }
 
   require not has_loop(shapes, chosen)

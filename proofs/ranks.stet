@@ -2,7 +2,7 @@
 
 part of inhabit
 
-// Apart from those of the last rank, the pointers are the demanded ones and some that close loops.
+// Apart from the droppable ones, the pointers are the demanded ones and some that close loops.
 internal spec fn Ranking.explains(
   self,
   shapes: Map<Text, Shape>,
@@ -12,7 +12,7 @@ internal spec fn Ranking.explains(
   not has_loop(shapes, pointers)
     and (every place in demanded_pointers { pointers.has(place) })
     and every place: Place {
-      if pointers.has(place) and @of(place) < last_rank and not demanded_pointers.has(place) {
+      if pointers.has(place) and @of(place) < droppable_rank and not demanded_pointers.has(place) {
         closes_loop(shapes, pointers, self, place)
       }
     }
@@ -30,7 +30,7 @@ internal proof fn choices_agree(
 ) {
   require ranking.explains(shapes, demanded_pointers, one)
   require ranking.explains(shapes, demanded_pointers, other)
-  require ranking.of(place) < last_rank, one.has(place)
+  require ranking.of(place) < droppable_rank, one.has(place)
   claim other.has(place)
 
   spec shape = shapes.get(place.owner) else :record([])
