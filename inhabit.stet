@@ -8,7 +8,7 @@ must terminate
 
 part definitions, values, meaning
 part examples, inhabited, counts
-part fields, pointers, layout, wishes, nesting
+part fields, pointers, layout, wishes, choice, nesting
 part proofs/examples
 part proofs/instances
 part proofs/inhabited
@@ -16,7 +16,8 @@ part proofs/counts
 part proofs/finite
 part proofs/unbounded
 part proofs/pointers
-part proofs/layout
+part proofs/choice
+part proofs/nesting
 part proofs/ranks
 part proofs/order
 

@@ -144,46 +144,32 @@ pub fn Schema.layout(
   }
 
   wishes.check(places)
-
-  // With no wishes, the usual pointers are the answer, so their loops needn't be searched for.
   usual = @pointers()
-  var nesting = Nesting.new(@shapes, left_out: if wishes.is_empty() { usual } else { Set() })
-  choice = if wishes.is_empty() {
-    nesting.hold_all_but(@shapes, usual)
-    Choice { pointers: usual, closers: usual }
+  if wishes.is_empty() {
+    choice = usual_choice(@shapes, usual)
+    proof usual_choice_is_sound(@shapes, wishes, ranking, choice)
+    Layout.of(places, wishes, choice)
   } else {
-    nesting.choose(@shapes, places, wishes, usual)
+    Layout.of(places, wishes, ranked_choice(@shapes, places, wishes, usual))
   }
-
-  prove choice.is_sound(@shapes, wishes, ranking) by {
-    if wishes.is_empty() { usual_choice_is_sound(@shapes, wishes, ranking, choice) }
-  }
-
-  needed = nesting.needed_among(@shapes, choice.pointers, choice.closers)
-  Layout.of(places, wishes, choice.pointers, needed, nesting.order(@shapes, choice.pointers))
 }
 
-fn Layout.of(
-  places: [Place],
-  wishes: Wishes,
-  pointers: Set<Place>,
-  needed: Set<Place>,
-  take order: List<Text>,
-) -> Layout {
-  claim result.pointers == pointers.keys() and result.order == old order
+fn Layout.of(places: [Place], wishes: Wishes, take choice: Choice) -> Layout {
+  spec pointers = (old choice).pointers
+  claim result.pointers == pointers.keys() and result.order == old choice.order
   claim every place: Place {
     result.inline.has(place) == (places.has(place) and not pointers.has(place))
       and result.spare.has(place)
-        == (places.has(place) and pointers.has(place) and not needed.has(place))
+        == (places.has(place) and pointers.has(place) and not (old choice.needed).has(place))
       and result.changed.has(place)
         == (places.has(place) and wishes.is_change(place, pointers.has(place)))
   }
 
   Layout {
-    pointers: pointers.keys(),
-    inline: places.filter(place => not pointers.has(place)),
-    spare: places.filter(place => pointers.has(place) and not needed.has(place)),
-    changed: places.filter(place => wishes.is_change(place, pointers.has(place))),
-    order,
+    pointers: choice.pointers.keys(),
+    inline: places.filter(place => not choice.pointers.has(place)),
+    spare: places.filter(place => choice.pointers.has(place) and not choice.needed.has(place)),
+    changed: places.filter(place => wishes.is_change(place, choice.pointers.has(place))),
+    order: choice.order,
   }
 }

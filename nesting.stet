@@ -5,24 +5,22 @@ part of inhabit
 import ./dag { Dag }
 import ./leveled { Edge }
 
-// The fields that could hold a type directly, and a graph of those that do. A type's node is its
-// position in the schema, and an edge's id is its position in `links` and `edges`.
+// The fields that may be held inline, and a graph of those that are. A type's node is its position
+// in the schema, and an edge's id is its position in `links` and `edges`.
 type Nesting { links: List<Link>, edges: List<Edge>, dag: Dag }
 
-// The fields that are left out can never be offered to the graph.
-fn Nesting.new(shapes: Map<Text, Shape>, left_out: Set<Place>) -> Nesting {
+fn Nesting.new(shapes: Map<Text, Shape>, take links: List<Link>) -> Nesting {
   proved require every _, shape in shapes { has_distinct_names(shape) and uses_only(shape, shapes) }
-  claim result.is_of(shapes) and every edge: Edge { not result.dag.has(edge) }
-  claim result.expects_all_but(left_out)
+  proved require every link in links { stores_inline(shapes, link.place, link.target) }
+  claim result.is_of(shapes) and result.links == old links
+  claim every edge: Edge { not result.dag.has(edge) }
 
-  links = all_links(shapes)
   proof links_are_defined(shapes)
   edges = List.filled_by(links.size, id => {
     Edge { id, from: node_of(shapes, links[id].place.owner), to: node_of(shapes, links[id].target) }
   })
 
-  expected = edges.filter(edge => not left_out.has(links[edge.id].place))
-  Nesting { links, edges, dag: Dag.new(shapes.size, expected) }
+  Nesting { dag: Dag.new(shapes.size, edges), links, edges }
 }
 
 fn node_of(shapes: Map<Text, Shape>, name: Text) -> Size {
@@ -32,46 +30,28 @@ fn node_of(shapes: Map<Text, Shape>, name: Text) -> Size {
   shapes.position(name) else never
 }
 
-// The closers are the pointers that nobody asked for, whose fields would have closed loops.
-type Choice { pointers: Set<Place>, closers: Set<Place> }
+// Adds every link to the graph. The pointers on the schema's other fields have to break every loop.
+fn Nesting.hold_all(edit self, shapes: Map<Text, Shape>, pointers: Set<Place>) {
+  spec chosen = SpecSet.of(pointers.keys())
+  proved require @is_of(shapes), not has_loop(shapes, chosen)
+  proved require every link in @links { not pointers.has(link.place) }
+  claim @is_of(shapes) and @links == old @links and every edge in @edges { @dag.has(edge) }
 
-fn Nesting.choose(
-  edit self,
-  shapes: Map<Text, Shape>,
-  places: [Place],
-  wishes: Wishes,
-  usual_pointers: Set<Place>,
-) -> Choice fails LayoutProblem {
-  spec ranking = wishes.ranking(usual_pointers)
-  proved require @is_of(shapes), @expects_all(), every edge: Edge { not @dag.has(edge) }
-  proved require every place: Place { places.has(place) == is_field(shapes, place) }
-  claim @is_of(shapes) and @expects_all()
-  claim if succeeds {
-    result.is_sound(shapes, wishes, ranking) and @follows(SpecSet.of(result.pointers.keys()))
+  for at, edge in @edges {
+    invariant @is_of(shapes) and every done in @edges[..at] { @dag.has(done) }
+
+    if @dag.add(edge) is :refused {
+      proof refused_edge_gives_loop(shapes, self, chosen, edge)
+    }
   }
-
-  claim if fails problem {
-    problem is :inline_loop(fields)
-      and is_field_loop(shapes, fields)
-      and fields.all_distinct(place => place)
-      and every place in fields { wishes.demanded_inline.has(place) }
-  }
-
-  ranks = @links.map(link => wishes.rank(link.place, usual_pointers))
-  prove are_ranked(@links, ranks, wishes, ranking)
-  closers = @hold_by_rank(shapes, ranks)
-  pointers = Set.of(places.filter(place => wishes.keeps_pointer(place) or closers.has(place)))
-  choice = Choice { pointers, closers }
-  proof choice_is_sound(shapes, self, wishes, ranking, ranks, choice)
-  choice
 }
 
 // Adds each link that has a rank to the graph, and returns those that would have closed a loop.
 fn Nesting.hold_by_rank(edit self, shapes: Map<Text, Shape>, ranks: [Rank?]) -> Set<Place>
     fails LayoutProblem {
-  proved require @is_of(shapes), @expects_all(), ranks.size == @links.size
+  proved require @is_of(shapes), ranks.size == @links.size
   proved require every edge: Edge { not @dag.has(edge) }
-  claim @is_of(shapes) and @expects_all() and @links == old @links
+  claim @is_of(shapes) and @links == old @links
   claim if succeeds { @are_closers(ranks, result) }
   claim if succeeds { @holds_the_rest(ranks, result) }
 
@@ -87,7 +67,7 @@ fn Nesting.hold_by_rank(edit self, shapes: Map<Text, Shape>, ranks: [Rank?]) -> 
   var closers = Set<Place>()
   for turn, rank in Rank.all {
     for next, edge in @edges {
-      invariant @is_of(shapes) and @expects_all() and @are_closers(ranks, closers)
+      invariant @is_of(shapes) and @are_closers(ranks, closers)
       invariant every held: Edge {
         if @dag.has(held) { is_before(ranks, held.id, turn, next) }
       }
@@ -109,26 +89,6 @@ fn Nesting.hold_by_rank(edit self, shapes: Map<Text, Shape>, ranks: [Rank?]) -> 
   closers
 }
 
-// Adds each link that has no pointer to the graph.
-fn Nesting.hold_all_but(edit self, shapes: Map<Text, Shape>, pointers: Set<Place>) {
-  spec chosen = SpecSet.of(pointers.keys())
-  proved require @is_of(shapes), @expects_all_but(pointers), not has_loop(shapes, chosen)
-  proved require every edge: Edge { not @dag.has(edge) }
-  claim @is_of(shapes) and @follows(chosen) and @expects_all_but(pointers)
-
-  for id, link in @links {
-    invariant @is_of(shapes) and @expects_all_but(pointers)
-    invariant every at, each in @links {
-      @dag.has(@edges[at]) == (at < id and not pointers.has(each.place))
-    }
-
-    if pointers.has(link.place) { continue }
-    if @dag.add(@edges[id]) is :refused {
-      proof refused_edge_gives_loop(shapes, self, chosen, @edges[id])
-    }
-  }
-}
-
 // Returns the pointers that can't be taken away, given some that are already known to be.
 fn Nesting.needed_among(
   edit self,
@@ -137,14 +97,14 @@ fn Nesting.needed_among(
   take known: Set<Place>,
 ) -> Set<Place> {
   spec chosen = SpecSet.of(pointers.keys())
-  proved require @is_of(shapes), @follows(chosen), @expects_all_but(known)
+  proved require @is_of(shapes), are_all_links(shapes, @links), @follows(shapes, chosen)
   proved require every place in known { has_loop(shapes, chosen.without(place)) }
-  claim @is_of(shapes) and @follows(chosen)
+  claim @is_of(shapes) and @follows(shapes, chosen)
   claim every place in old known { result.has(place) }
   claim every place in pointers { result.has(place) == has_loop(shapes, chosen.without(place)) }
 
   for id, link in @links {
-    invariant @is_of(shapes) and @follows(chosen) and @expects_all_but(known)
+    invariant @is_of(shapes) and @follows(shapes, chosen)
     invariant every place in old known { known.has(place) }
     invariant every place in known { has_loop(shapes, chosen.without(place)) }
     invariant every done in @links[..id] {
@@ -193,7 +153,7 @@ fn Nesting.loop_fields(self, shapes: Map<Text, Shape>, edges: [Edge]) -> List<Pl
 
 fn Nesting.order(self, shapes: Map<Text, Shape>, pointers: Set<Place>) -> List<Text> {
   spec chosen = SpecSet.of(pointers.keys())
-  proved require @is_of(shapes), @follows(chosen)
+  proved require @is_of(shapes), @follows(shapes, chosen)
   claim is_writing_order(shapes, chosen, result)
 
   nodes = @dag.ends_first().keys()

@@ -23,7 +23,7 @@ proof fn turns_agree(
   node: Size,
 ) {
   require nesting.is_of(shapes),
-    nesting.follows(pointers),
+    nesting.follows(shapes, pointers),
     are_names_of(shapes, nodes, names),
     node < shapes.size
 
@@ -41,7 +41,9 @@ proof fn next_node_is_next_type(
   names: [Text],
   next: Size,
 ) {
-  require nesting.is_of(shapes), nesting.follows(pointers), are_names_of(shapes, nodes, names)
+  require nesting.is_of(shapes),
+    nesting.follows(shapes, pointers),
+    are_names_of(shapes, nodes, names)
   require next < shapes.size, nesting.dag.comes_next(nodes, next)
   claim comes_next(shapes, pointers, names, shapes.key_at(next))
 
@@ -60,7 +62,9 @@ proof fn orders_agree(
   nodes: [Size],
   names: [Text],
 ) {
-  require nesting.is_of(shapes), nesting.follows(pointers), are_names_of(shapes, nodes, names)
+  require nesting.is_of(shapes),
+    nesting.follows(shapes, pointers),
+    are_names_of(shapes, nodes, names)
   require nesting.dag.is_listed_in_turn(nodes),
     every node: Size { nodes.has(node) == (node < shapes.size) }
   claim is_writing_order(shapes, pointers, names)

@@ -1,18 +1,18 @@
-// Why a layout from layout.stet has no loop, and no pointer without a reason.
+// Why the loops in nesting.stet's graph are just the loops among the schema's inline fields.
 
 part of inhabit
 
 spec fn node_at(shapes: Map<Text, Shape>, name: Text) -> Int { shapes.position(name) else -1 }
 
-// There's an edge for each field that could hold a type directly, and the graph has no others.
+// Each link is a field that could hold a type directly, and has an edge. The graph expects those
+// edges, and has no others.
 spec fn Nesting.is_of(self, shapes: Map<Text, Shape>) -> Bool {
-  are_all_links(shapes, @links)
-    and are_in_order(shapes, @links)
+  (every link in @links { stores_inline(shapes, link.place, link.target) })
     and @edges.size == @links.size
     and @dag.size() == shapes.size
     and (every id, edge in @edges {
       edge.id == id
-        and @dag.fits(edge)
+        and @dag.expects(edge)
         and edge.from == node_at(shapes, @links[id].place.owner)
         and edge.to == node_at(shapes, @links[id].target)
     })
@@ -28,18 +28,19 @@ spec fn Nesting.knows(self, edge: Edge) -> Bool {
   edge.id < @edges.size and @edges[edge.id] == edge
 }
 
-spec fn Nesting.expects_all(self) -> Bool {
-  every edge in @edges { @dag.expects(edge) }
-}
-
-spec fn Nesting.expects_all_but(self, left_out: Set<Place>) -> Bool {
-  @edges.size == @links.size
-    and every id, link in @links { left_out.has(link.place) or @dag.expects(@edges[id]) }
+// Every field that could hold a type directly has a link or a pointer.
+spec fn Nesting.covers(self, shapes: Map<Text, Shape>, pointers: SpecSet<Place>) -> Bool {
+  every link: Link {
+    if stores_inline(shapes, link.place, link.target) and not pointers.has(link.place) {
+      @links.has(link)
+    }
+  }
 }
 
 // The graph has the edges of just the fields that have no pointer.
-spec fn Nesting.follows(self, pointers: SpecSet<Place>) -> Bool {
-  @edges.size == @links.size
+spec fn Nesting.follows(self, shapes: Map<Text, Shape>, pointers: SpecSet<Place>) -> Bool {
+  @covers(shapes, pointers)
+    and @edges.size == @links.size
     and every id, link in @links { @dag.has(@edges[id]) == not pointers.has(link.place) }
 }
 
@@ -112,7 +113,7 @@ internal proof fn fields_give_loop(
 
 // If the edge of each field without a pointer rises, no chain of them can come back to its start.
 proof fn rising_has_no_loop(shapes: Map<Text, Shape>, nesting: Nesting, pointers: SpecSet<Place>) {
-  require nesting.is_of(shapes)
+  require nesting.is_of(shapes), nesting.covers(shapes, pointers)
   require every id, link in nesting.links {
     pointers.has(link.place) or nesting.dag.rises(nesting.edges[id])
   }
@@ -180,130 +181,6 @@ spec fn Nesting.holds_the_rest(self, ranks: [Rank?], closers: Set<Place>) -> Boo
       ranks[id] is not none
     } else {
       ranks[id] is none or closers.has(link.place)
-    }
-  }
-}
-
-spec fn Wishes.ranking(self, usual_pointers: Set<Place>) -> Ranking {
-  ranking_for(@demanded_inline, @published_pointers, @published_inline, usual_pointers, @drop_spare)
-}
-
-// The code's ranks are in the order that `Ranking.of` gives.
-spec fn are_ranked(links: [Link], ranks: [Rank?], wishes: Wishes, ranking: Ranking) -> Bool {
-  ranks.size == links.size and every id, link in links {
-    if ranks[id] is some(rank) {
-      Int(rank) == ranking.of(link.place) and not wishes.keeps_pointer(link.place)
-    } else {
-      wishes.keeps_pointer(link.place)
-    }
-  }
-}
-
-spec fn Choice.is_complete(self, shapes: Map<Text, Shape>, wishes: Wishes) -> Bool {
-  every place: Place {
-    @pointers.has(place)
-      == (is_field(shapes, place) and (wishes.keeps_pointer(place) or @closers.has(place)))
-  }
-}
-
-spec fn Choice.is_sound(self, shapes: Map<Text, Shape>, wishes: Wishes, ranking: Ranking) -> Bool {
-  chosen = SpecSet.of(@pointers.keys())
-  @is_complete(shapes, wishes) and not has_loop(shapes, chosen) and every place in @closers {
-    not ranking.demanded.has(place)
-      and closes_loop(shapes, chosen, ranking, place)
-      and has_loop(shapes, chosen.without(place))
-  }
-}
-
-proof fn choice_is_sound(
-  shapes: Map<Text, Shape>,
-  nesting: Nesting,
-  wishes: Wishes,
-  ranking: Ranking,
-  ranks: [Rank?],
-  choice: Choice,
-) {
-  spec chosen = SpecSet.of(choice.pointers.keys())
-
-  require nesting.is_of(shapes), are_ranked(nesting.links, ranks, wishes, ranking)
-  require nesting.are_closers(ranks, choice.closers), nesting.holds_the_rest(ranks, choice.closers)
-  require choice.is_complete(shapes, wishes)
-
-  claim choice.is_sound(shapes, wishes, ranking) and nesting.follows(chosen)
-
-  closers_are_out(shapes, nesting, ranks, choice.closers)
-  prove nesting.follows(chosen)
-  rising_has_no_loop(shapes, nesting, chosen)
-  prove every place in choice.closers {
-    closes_loop(shapes, chosen, ranking, place) and has_loop(shapes, chosen.without(place))
-  } by {
-    closer_has_loop(shapes, nesting, wishes, ranks, choice.closers, ranking, chosen, place)
-    loop_needs_pointer(shapes, chosen, place)
-  }
-}
-
-// With no wishes, every inline field ranks before every usual pointer.
-proof fn usual_choice_is_sound(
-  shapes: Map<Text, Shape>,
-  wishes: Wishes,
-  ranking: Ranking,
-  choice: Choice,
-) {
-  spec chosen = SpecSet.of(choice.pointers.keys())
-
-  require wishes.is_empty(), identical(choice.closers, choice.pointers)
-  require every place: Place {
-    ranking.of(place)
-      == if choice.pointers.has(place) { usual_pointer_rank } else { usually_inline_rank }
-  }
-
-  require not has_loop(shapes, chosen)
-  require every place in choice.pointers { closes_inline_loop(shapes, chosen, place) }
-
-  claim choice.is_sound(shapes, wishes, ranking)
-
-  prove every place in choice.pointers {
-    closes_loop(shapes, chosen, ranking, place) and is_field(shapes, place)
-  }
-
-  prove every place in choice.pointers { has_loop(shapes, chosen.without(place)) } by {
-    loop_needs_pointer(shapes, chosen, place)
-  }
-}
-
-proof fn closer_has_loop(
-  shapes: Map<Text, Shape>,
-  nesting: Nesting,
-  wishes: Wishes,
-  ranks: [Rank?],
-  closers: Set<Place>,
-  ranking: Ranking,
-  pointers: SpecSet<Place>,
-  place: Place,
-) {
-  require nesting.is_of(shapes),
-    nesting.follows(pointers),
-    are_ranked(nesting.links, ranks, wishes, ranking)
-  require nesting.are_closers(ranks, closers), closers.has(place)
-  claim closes_loop(shapes, pointers, ranking, place)
-
-  prove every id, link in nesting.links {
-    every edges: List<Edge> {
-      if link.place == place
-          and nesting.dag.is_loop_with(nesting.edges[id], edges)
-          and follow_earlier(ranks, edges, ranking.of(place)) {
-        closes_loop(shapes, pointers, ranking, place)
-      }
-    }
-  } by {
-    if link.place == place
-        and nesting.dag.is_loop_with(nesting.edges[id], edges)
-        and follow_earlier(ranks, edges, ranking.of(place)) {
-      fields = edges.map(edge => nesting.links[edge.id].place)
-      edges_give_fields(shapes, nesting, nesting.edges[id], edges, fields)
-      prove every i in 1..fields.size {
-        not pointers.has(fields[i]) and ranking.puts_before(shapes, fields[i], place)
-      }
     }
   }
 }
