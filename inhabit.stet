@@ -15,6 +15,7 @@ part proofs/inhabited
 part proofs/counts
 part proofs/finite
 part proofs/unbounded
+part proofs/loops
 part proofs/pointers
 part proofs/choice
 part proofs/nesting

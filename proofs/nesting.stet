@@ -98,19 +98,6 @@ proof fn edges_give_fields(
   prove nesting.links[edges[edges.size - 1].id].target == fields[0].owner
 }
 
-internal proof fn fields_give_loop(
-  shapes: Map<Text, Shape>,
-  pointers: SpecSet<Place>,
-  fields: List<Place>,
-) {
-  require fields.size <= Size.max_items(),
-    is_field_loop(shapes, fields),
-    every place in fields { not pointers.has(place) }
-  claim has_loop(shapes, pointers)
-
-  prove is_loop(shapes, pointers, fields.map(place => place.owner))
-}
-
 // If the edge of each field without a pointer rises, no chain of them can come back to its start.
 proof fn rising_has_no_loop(shapes: Map<Text, Shape>, nesting: Nesting, pointers: SpecSet<Place>) {
   require nesting.is_of(shapes), nesting.covers(shapes, pointers)
@@ -145,15 +132,6 @@ proof fn names_rise(shapes: Map<Text, Shape>, graph: Dag, names: [Text], end: In
   if end > 0 { names_rise(shapes, graph, names, end - 1) }
 }
 
-proof fn loop_can_turn(shapes: Map<Text, Shape>, fields: [Place], first: Int) {
-  require is_field_loop(shapes, fields),
-    fields.all_distinct(place => place),
-    0 <= first < fields.size
-
-  spec turned = fields[first..] + fields[..first]
-  claim is_field_loop(shapes, turned) and turned.all_distinct(place => place)
-}
-
 // An edge of the graph rises, and one that would close a loop can't.
 proof fn closers_are_out(
   shapes: Map<Text, Shape>,
@@ -182,21 +160,6 @@ spec fn Nesting.holds_the_rest(self, ranks: [Rank?], closers: Set<Place>) -> Boo
     } else {
       ranks[id] is none or closers.has(link.place)
     }
-  }
-}
-
-proof fn loop_needs_pointer(shapes: Map<Text, Shape>, pointers: SpecSet<Place>, place: Place) {
-  require closes_inline_loop(shapes, pointers, place)
-  claim has_loop(shapes, pointers.without(place))
-
-  prove every fields: List<Place> {
-    if is_field_loop(shapes, fields)
-        and fields[0] == place
-        and every i in 1..fields.size { not pointers.has(fields[i]) } {
-      has_loop(shapes, pointers.without(place))
-    }
-  } by {
-    fields_give_loop(shapes, pointers.without(place), fields)
   }
 }
 
