@@ -199,11 +199,7 @@ pub spec fn has_distinct_names(shape: Shape) -> Bool {
     }
 }
 
-pub spec fn are_distinct(names: [Text]) -> Bool {
-  every j in 0..names.size {
-    every i in 0..j { names[i] != names[j] }
-  }
-}
+pub spec fn are_distinct(names: [Text]) -> Bool { names.all_distinct(name => name) }
 
 // Every name that the shape uses is defined.
 pub spec fn uses_only(shape: Shape, shapes: Map<Text, Shape>) -> Bool {

@@ -23,7 +23,7 @@ pub fn Schema.pointers(self) -> Set<Place> {
   pointers = links_going_back(links, order)
   spec chosen = SpecSet.of(pointers.keys())
   prove are_chosen_by(@shapes, order, chosen) by { targets_are_unique(@shapes) }
-  proof no_loop_is_left(@shapes, order, chosen)
+  proof falling_has_no_loop(@shapes, chosen, name => order.get(name) else 0)
   prove every place in pointers { closes_inline_loop(@shapes, chosen, place) } by {
     if links.first_where(link => link.place == place) is some(link) {
       pointer_closes_loop(@shapes, graph, order, chosen, links, link)

@@ -63,15 +63,13 @@ proof fn bits_bound_size(number: big.Nat, max_bits: Size) {
 
 // What's in the listings.
 
-spec fn are_different<T: Exact>(items: [T]) -> Bool { items.all_distinct(item => item) }
-
 spec fn is_listed(
   shapes: Map<Text, Shape>,
   type: Type,
   items: [Instance],
   is_partial: Bool,
 ) -> Bool {
-  are_different(items)
+  items.all_distinct(item => item)
     and (every item in items { is_instance(shapes, item, type) })
     and (is_partial or every instance: Instance {
       if is_instance(shapes, instance, type) { items.has(instance) }
@@ -154,19 +152,21 @@ proof fn extended_has(rows: [List<Instance>], items: [Instance], row: [Instance]
   if items.size > 0 { extended_has(rows, items[..items.size - 1], row) }
 }
 
-proof fn joined_are_different<T: Exact>(a: [T], b: [T]) {
-  require are_different(a), are_different(b), every item in b { not a.has(item) }
-  claim are_different(a + b)
+proof fn joined_are_distinct<T: Exact>(a: [T], b: [T]) {
+  require a.all_distinct(item => item),
+    b.all_distinct(item => item),
+    every item in b { not a.has(item) }
+  claim (a + b).all_distinct(item => item)
 }
 
-proof fn extended_are_different(rows: [List<Instance>], items: [Instance]) {
-  require are_different(rows), are_different(items)
-  claim are_different(extended(rows, items))
+proof fn extended_are_distinct(rows: [List<Instance>], items: [Instance]) {
+  require rows.all_distinct(row => row), items.all_distinct(item => item)
+  claim extended(rows, items).all_distinct(row => row)
 
   if items.last() is some(last) {
     others = items[..items.size - 1]
     added = rows.map(row => row + [last])
-    extended_are_different(rows, others)
+    extended_are_distinct(rows, others)
     prove every row in added { not extended(rows, others).has(row) } by {
       extended_has(rows, others, row)
     }
@@ -180,7 +180,7 @@ proof fn rows_are_sound(
   fields: [Field],
 ) {
   require are_listed(shapes, counts, listings), marks_types_without_instances(shapes, counts)
-  claim are_different(rows_listing(fields, listings))
+  claim rows_listing(fields, listings).all_distinct(row => row)
   claim every row in rows_listing(fields, listings) { are_instances(shapes, row, fields) }
 
   if fields.last() is some(last) {
@@ -188,7 +188,7 @@ proof fn rows_are_sound(
     items = type_listing(last.type, listings)
     rows_are_sound(shapes, counts, listings, fields[..fields.size - 1])
     type_is_listed(shapes, counts, listings, last.type)
-    extended_are_different(rows, items)
+    extended_are_distinct(rows, items)
     prove every row in extended(rows, items) { are_instances(shapes, row, fields) } by {
       extended_has(rows, items, row)
     }
@@ -224,7 +224,7 @@ proof fn cases_have(shape: Shape, end: Int, listings: Listings, instance: Instan
   if end > 0 { cases_have(shape, end - 1, listings, instance) }
 }
 
-proof fn cases_are_different(
+proof fn cases_are_distinct(
   shapes: Map<Text, Shape>,
   counts: Map<Text, Count>,
   listings: Listings,
@@ -232,16 +232,16 @@ proof fn cases_are_different(
   end: Int,
 ) {
   require are_listed(shapes, counts, listings), marks_types_without_instances(shapes, counts)
-  claim are_different(cases_listing(shape, end, listings))
+  claim cases_listing(shape, end, listings).all_distinct(item => item)
 
   if end > 0 {
     earlier = cases_listing(shape, end - 1, listings)
     added =
       rows_listing(fields_of(shape, end - 1), listings).map(row => Instance.case(end - 1, row))
-    cases_are_different(shapes, counts, listings, shape, end - 1)
+    cases_are_distinct(shapes, counts, listings, shape, end - 1)
     rows_are_sound(shapes, counts, listings, fields_of(shape, end - 1))
 
-    joined_are_different(earlier, added)
+    joined_are_distinct(earlier, added)
   }
 }
 
@@ -275,7 +275,7 @@ proof fn shape_is_listed(
     return
   }
 
-  cases_are_different(shapes, counts, listings, shape, case_count(shape))
+  cases_are_distinct(shapes, counts, listings, shape, case_count(shape))
   prove every instance in items { is_instance(shapes, instance, :named(name)) } by {
     cases_have(shape, case_count(shape), listings, instance)
     if instance is :case(case, _) {

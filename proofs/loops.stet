@@ -55,3 +55,31 @@ proof fn loop_can_turn(shapes: Map<Text, Shape>, fields: [Place], first: Int) {
   spec turned = fields[first..] + fields[..first]
   claim is_field_loop(shapes, turned) and turned.all_distinct(place => place)
 }
+
+// If every type is higher than all that it directly contains, no chain can come back to its start.
+proof fn falling_has_no_loop(
+  shapes: Map<Text, Shape>,
+  pointers: SpecSet<Place>,
+  height: fn(Text) -> Int,
+) {
+  require every outer: Text {
+    every inner: Text {
+      if contains_directly(shapes, pointers, outer, inner) { height(inner) < height(outer) }
+    }
+  }
+
+  claim not has_loop(shapes, pointers)
+
+  prove every names: List<Text> { not is_loop(shapes, pointers, names) } by {
+    if is_loop(shapes, pointers, names) {
+      heights_fall(names.map(name => height(name)), names.size - 1)
+    }
+  }
+}
+
+proof fn heights_fall(heights: [Int], end: Int) {
+  require 0 <= end < heights.size, every i in 1..heights.size { heights[i] < heights[i - 1] }
+  claim heights[end] <= heights[0]
+
+  if end > 0 { heights_fall(heights, end - 1) }
+}

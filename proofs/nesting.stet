@@ -107,29 +107,7 @@ proof fn rising_has_no_loop(shapes: Map<Text, Shape>, nesting: Nesting, pointers
 
   claim not has_loop(shapes, pointers)
 
-  prove every outer: Text {
-    every inner: Text {
-      if contains_directly(shapes, pointers, outer, inner) {
-        is_above(shapes, nesting.dag, inner, outer)
-      }
-    }
-  }
-
-  prove every names: List<Text> { not is_loop(shapes, pointers, names) } by {
-    if is_loop(shapes, pointers, names) { names_rise(shapes, nesting.dag, names, names.size - 1) }
-  }
-}
-
-spec fn is_above(shapes: Map<Text, Shape>, graph: Dag, a: Text, b: Text) -> Bool {
-  graph.level(node_at(shapes, a)) > graph.level(node_at(shapes, b))
-}
-
-proof fn names_rise(shapes: Map<Text, Shape>, graph: Dag, names: [Text], end: Int) {
-  require 0 <= end < names.size
-  require every i in 1..names.size { is_above(shapes, graph, names[i], names[i - 1]) }
-  claim end == 0 or is_above(shapes, graph, names[end], names[0])
-
-  if end > 0 { names_rise(shapes, graph, names, end - 1) }
+  falling_has_no_loop(shapes, pointers, name => -nesting.dag.level(node_at(shapes, name)))
 }
 
 // An edge of the graph rises, and one that would close a loop can't.

@@ -61,34 +61,6 @@ proof fn targets_are_unique(shapes: Map<Text, Shape>) {
   }
 }
 
-proof fn no_loop_is_left(
-  shapes: Map<Text, Shape>,
-  order: Map<Text, Size>,
-  pointers: SpecSet<Place>,
-) {
-  require are_chosen_by(shapes, order, pointers)
-  claim not has_loop(shapes, pointers)
-
-  // The numbers fall at each step of direct containment, so no chain can come back to its start.
-  prove every outer: Text {
-    every inner: Text {
-      if contains_directly(shapes, pointers, outer, inner) { walk.is_lower(order, inner, outer) }
-    }
-  }
-
-  prove every names: List<Text> { not is_loop(shapes, pointers, names) } by {
-    if is_loop(shapes, pointers, names) { numbers_fall(order, names, names.size - 1) }
-  }
-}
-
-proof fn numbers_fall(order: Map<Text, Size>, names: [Text], end: Int) {
-  require 0 <= end < names.size
-  require every i in 1..names.size { walk.is_lower(order, names[i], names[i - 1]) }
-  claim end == 0 or walk.is_lower(order, names[end], names[0])
-
-  if end > 0 { numbers_fall(order, names, end - 1) }
-}
-
 spec fn edges_are_fields(shapes: Map<Text, Shape>, graph: walk.Graph) -> Bool {
   every owner, targets in graph {
     every target in targets {
