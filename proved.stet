@@ -94,6 +94,15 @@ fn is_kept(
     needed_pointers_stay(schema.shapes, demanded_pointers, first, SpecSet.of(next.pointers))
   }
 
+  prove if fits(schema.shapes, first) {
+    every place in first.pointers { next.pointers.has(place) and not next.inline.has(place) }
+  }
+
+  // So nothing is listed as changed. Without this step, the search for a proof takes a minute.
+  prove if fits(schema.shapes, first) and next.changed.size > 0 {
+    not next.changed.has(next.changed[0])
+  }
+
   next.changed.first() is none
     and first.pointers.all(place => next.pointers.has(place))
     and first.inline.all(place => next.inline.has(place))

@@ -59,12 +59,27 @@ proof fn usual_choice_is_sound(
   claim choice.is_sound(shapes, wishes, ranking)
 
   prove every place in choice.pointers {
-    closes_loop(shapes, chosen, ranking, place) and is_field(shapes, place)
-  }
-
-  prove every place in choice.pointers { has_loop(shapes, chosen.without(place)) } by {
+    is_field(shapes, place)
+      and closes_loop(shapes, chosen, ranking, place)
+      and has_loop(shapes, chosen.without(place))
+  } by {
+    last_rank_closes_loop(shapes, chosen, ranking, place)
     loop_needs_pointer(shapes, chosen, place)
   }
+}
+
+proof fn last_rank_closes_loop(
+  shapes: Map<Text, Shape>,
+  pointers: SpecSet<Place>,
+  ranking: Ranking,
+  place: Place,
+) {
+  require closes_inline_loop(shapes, pointers, place)
+  require every other: Place {
+    if not pointers.has(other) { ranking.puts_before(shapes, other, place) }
+  }
+
+  claim closes_loop(shapes, pointers, ranking, place)
 }
 
 // The code's ranks are in the order that `Ranking.of` gives.
