@@ -46,6 +46,6 @@ test "a node is listed after all that it leads to, and otherwise as early as its
   var dag = Dag.new(5, edges)
   for edge in edges { expect dag.add(edge) is :accepted }
 
-  expect dag.ends_first().keys() == [1, 3, 4, 2, 0]
+  expect dag.ends_first() == [1, 3, 4, 2, 0]
   expect Dag.new(0, []).ends_first().is_empty()
 }

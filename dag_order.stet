@@ -7,15 +7,16 @@ type Pending { node: Size, checked: Size = 0 }
 
 // Lists every node after all that its edges lead to. Of those that could come next, the lowest
 // number does.
-pub fn Dag.ends_first(self) -> Set<Size> {
+pub fn Dag.ends_first(self) -> List<Size> {
   claim every node: Size { result.has(node) == (node < @size()) }
-  claim @is_listed_in_turn(result.keys())
+  claim @is_listed_in_turn(result)
 
-  var listed = Set<Size>(), ready = Heap<Pending>()
+  var listed = List<Size>(), is_listed = List.filled(@outgoing.size, false)
+  var ready = Heap<Pending>()
   var waiting = List.filled(@outgoing.size, List<Pending>())  // By the node that each waits for.
   for node in 0..@outgoing.size {
     invariant is_heap(ready.items(), is_lower)
-    invariant every pending in ready.items() { pending.is_sound(self, listed) }
+    invariant every pending in ready.items() { pending.is_sound(self, is_listed) }
     invariant every done in 0..node { has_pending(ready.items(), done) }
 
     ready.push(Pending { node }, is_lower)
@@ -23,25 +24,27 @@ pub fn Dag.ends_first(self) -> Set<Size> {
 
   loop {
     invariant is_heap(ready.items(), is_lower)
-    invariant every pending in ready.items() { pending.is_sound(self, listed) }
-    invariant @are_waiting(waiting, listed)
-    invariant @are_covered(ready.items(), waiting, listed)
-    invariant @is_listed_in_turn(listed.keys())
+    invariant every pending in ready.items() { pending.is_sound(self, is_listed) }
+    invariant @are_marked(is_listed, listed)
+    invariant @are_waiting(waiting, is_listed)
+    invariant @are_covered(ready.items(), waiting, is_listed)
+    invariant @is_listed_in_turn(listed)
     decreases (@size() - listed.size, ready.size)
 
     spec before = ready.items()
-    spec earlier = listed
     var pending = ready.pop(is_lower) else {
-      proof all_are_listed(self, waiting, listed)
+      proof all_are_listed(self, waiting, is_listed)
       return listed
     }
 
-    if pending.check(self, listed) is some(needed) {
+    if pending.check(self, is_listed) is some(needed) {
       waiting[needed].push(pending)
-    } else if listed.add(pending.node) {
-      proof lowest_is_next(self, before, waiting, earlier, pending)
-      proof pigeonhole_in_range(listed.keys(), node => node, 0, @size())
-      proof listing_grows(self, earlier.keys(), pending.node)
+    } else if not is_listed[pending.node] {
+      proof lowest_is_next(self, before, waiting, is_listed, listed, pending)
+      proof listing_grows(self, listed, pending.node)
+      is_listed[pending.node] = true
+      listed.push(pending.node)
+      proof pigeonhole_in_range(listed, node => node, 0, @size())
       wake(edit ready, edit waiting, pending.node)
     }
   }
@@ -72,17 +75,17 @@ fn wake(edit ready: Heap<Pending>, edit waiting: List<List<Pending>>, node: Size
 }
 
 // Gets past as many edges as it can. If any are left, it returns the node that the next leads to.
-fn Pending.check(edit self, dag: Dag, listed: Set<Size>) -> Size? {
-  proved require @is_sound(dag, listed)
-  claim @is_sound(dag, listed) and @node == old @node
+fn Pending.check(edit self, dag: Dag, is_listed: [Bool]) -> Size? {
+  proved require @is_sound(dag, is_listed)
+  claim @is_sound(dag, is_listed) and @node == old @node
   claim if result is some(node) {
-    @needs(dag, node) and node < dag.size() and not listed.has(node)
+    @needs(dag, node) and node < dag.size() and not is_listed[node]
   } else {
     @checked == dag.outgoing[@node].size
   }
 
   while dag.outgoing[@node].get(@checked) is some(edge) {
-    if not listed.has(edge.to) { return edge.to }
+    if not is_listed[edge.to] { return edge.to }
     @checked += 1
   }
 

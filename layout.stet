@@ -165,11 +165,13 @@ fn Layout.of(places: [Place], wishes: Wishes, take choice: Choice) -> Layout {
         == (places.has(place) and wishes.is_change(place, pointers.has(place)))
   }
 
-  Layout {
-    pointers: choice.pointers.keys(),
-    inline: places.filter(place => not choice.pointers.has(place)),
-    spare: places.filter(place => choice.pointers.has(place) and not choice.needed.has(place)),
-    changed: places.filter(place => wishes.is_change(place, choice.pointers.has(place))),
-    order: choice.order,
+  var inline = List<Place>(), spare = List<Place>(), changed = List<Place>()
+  for place in places {
+    has_pointer = choice.pointers.has(place)
+    if not has_pointer { inline.push(place) }
+    if has_pointer and not choice.needed.has(place) { spare.push(place) }
+    if wishes.is_change(place, has_pointer) { changed.push(place) }
   }
+
+  Layout { pointers: choice.pointers.keys(), inline, spare, changed, order: choice.order }
 }

@@ -156,7 +156,7 @@ fn Nesting.order(self, shapes: Map<Text, Shape>, pointers: Set<Place>) -> List<T
   proved require @is_of(shapes), @follows(shapes, chosen)
   claim is_writing_order(shapes, chosen, result)
 
-  nodes = @dag.ends_first().keys()
+  nodes = @dag.ends_first()
   names: List<Text> = nodes.map(node => shapes.key_at(node))
   proof orders_agree(shapes, self, chosen, nodes, names)
   names

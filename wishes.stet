@@ -35,7 +35,9 @@ fn Wishes.check(self, places: [Place]) fails LayoutProblem {
     }
   }
 
-  known = Set.of(places)
+  // Only the demanded fields are put in a Set, since there are usually far fewer of them.
+  known =
+    Set.of(places.filter(place => @demanded_pointers.has(place) or @demanded_inline.has(place)))
   for place in @demanded_pointers {
     if not known.has(place) { fail :unknown_field(place) }
   }
