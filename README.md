@@ -1,7 +1,11 @@
 # inhabit
-A Stet package that checks mutually recursive data definitions. It says which types are empty, finite or unbounded, counts the finite ones and builds a smallest value of each. For code generators, it picks the fields to store behind a pointer so that every type has a fixed size, and gives layouts that can be steered and kept stable.
+inhabit is a Stet package that checks data definitions which refer to each other, as those in a schema language often do. A schema can describe a record that must contain itself, so that no value of it can ever be written. Give this package your records, variants, options and lists, and it tells you three things:
+- It says whether each type is empty, finite or unbounded, and counts the values of the finite ones.
+- It builds a smallest value of each type that has one.
+- It picks the fields that a code generator should store behind a pointer, so that every type has a fixed size.
 
-Add it to your project with `stet add PATH/TO/inhabit local/inhabit`.
+## Getting started
+Add the package to your project with `stet add PATH/TO/inhabit local/inhabit`, which can take two minutes the first time. Then put this in src/main.stet, and run it with `stet run`:
 
 ```stet
 import local/inhabit { Schema, case, field, primitive, record, values, variant }
@@ -26,6 +30,7 @@ fn main() {
   for place in schema.pointers() { Console.print("pointer: {place}") }
 }
 ```
+It prints:
 ```text
 Bool: 2
   false
@@ -37,7 +42,7 @@ Loop: empty
 pointer: Tree.branch.first
 pointer: Loop.next
 ```
-demo/main.stet is a longer example.
+Loop is empty because every Loop would need another inside it. Tree can end in a leaf, so it has values, but it needs a pointer to have a fixed size. demo/main.stet is a longer example.
 
 ## Definitions
 | Write | For |
@@ -55,15 +60,75 @@ demo/main.stet is a longer example.
 |-|-|
 | `schema.counts()` | A Map from each name to `:empty`, `:finite(big.Nat)`, `:finite_but_huge` or `:unbounded`. |
 | `schema.examples()` | A Map from each type that isn't empty to a smallest `value`, and the number of `nodes` in it. Each primitive, record, case, option and list is one node. |
-| `schema.pointers()` | The Set of fields that need a pointer, each as `Place { owner, case, field }`. An option holds its value directly, and a list doesn't. None of the pointers can be left out, though another choice may have fewer. |
+| `schema.pointers()` | The Set of fields that need a pointer, in the order of the definitions, each as `Place { owner, case, field }`. An option holds its value directly, and a list doesn't. None of the pointers can be left out, though another choice may have fewer. |
 | `schema.layout(…)` | Pointers that you can steer and keep stable, and an order to write the types in. See [Layouts](#layouts). |
 
-The first three take about linear time, apart from arithmetic on large numbers, and a fraction of a second for 200,000 simple definitions. But a short schema can have enormous answers:
-- A count that takes more than 100,000 bits is `:finite_but_huge`. To change that, call `counts(max_bits: n)`.
-- A primitive's range is kept in full, whatever `max_bits` is, so `bits(width)` takes `width` bits of memory.
-- A smallest value can double in size with each definition. Examples share their parts, so they're still cheap to build, but look at `nodes` before you print, compare or walk all of one. `value.abridged(max_nodes)` prints just the start, in a time that depends only on what it prints.
-- You can compare examples of up to 200,000 nodes with `==`. It takes stack for each level, so a deeper example can stop your program with "The recursion is too deep". Building and printing have no such limit.
-- `nodes` is exact and has no limit, so `examples()` takes 2.5 GB for 200,000 definitions that each double the last. `counts()` and `pointers()` don't pay for that.
+A short schema can have enormous answers, so read [Limits](#limits) before you check schemas that you didn't write.
+
+## What's proved
+Stet's prover shows that these hold for every schema. meaning.stet defines their terms, and proved.stet has the claims that compare several calls.
+
+**Definitions**
+- `Schema.new` accepts definitions exactly when every type that's used is defined, nothing is defined twice, and no primitive has a count of 0. The schema then holds just those definitions, in order.
+- `values(n)` gives a primitive n values, and `bits(width)` gives it 2 to the power `width`.
+
+**Counts and examples**
+- There's one count for each definition, in the order of the definitions.
+- A type is counted as `:empty`, and has no example, exactly when it has no finite value.
+- A type that's counted as `:finite(n)` has exactly n values, and n fits in `max_bits`. One that's `:finite_but_huge` has finitely many, and their number doesn't fit. One that's `:unbounded` has infinitely many.
+- Every example is a value of its type, no value of that type has fewer nodes, and `nodes` is right.
+- If several cases of a variant are equally small, the variant's example uses the first.
+
+**Pointers**
+- With the pointers from `pointers()`, no type directly contains itself. Without any one of them, some type does, since each is on a loop whose other fields are all inline.
+
+**Layouts**, which are explained [below](#layouts)
+- A layout has every field as a pointer or inline, and never both. It meets every demand, and no type in it directly contains itself.
+- With four empty lists, its pointers are those of `pointers()`.
+- With `drop_spare` off, a published pointer stays, unless its field is gone or is demanded inline.
+- A pointer that was neither demanded nor published is there only because its field would close a loop with the inline fields that rank before it.
+- `spare` has just the pointers that could each be taken away, alone, without making a loop. Only a demanded or published pointer is spare.
+- `changed` has just the fields that were published one way and are now the other.
+- `order` has every type once, after all that it directly contains. Of the types that could come next, the one that's defined first does.
+- `layout` fails exactly when one of its four problems applies, and the one that it reports is real.
+- If it reports a loop, no choice of pointers could meet the demands. The loop's fields are all demanded inline, and each is listed once and holds the owner of the next.
+
+**`drop_spare`**
+- It never gives a pointer to a field that would be inline without it.
+- It takes away only published pointers that would be spare and aren't demanded.
+- If those can all go without making a loop, they all do. Otherwise they go in the order of the definitions, and one stays only if it's needed by its turn.
+- With it on, only a demanded pointer can be spare.
+
+**From one release to the next**, if you keep your demands, and pass back all of the last layout's `pointers` and `inline`:
+- If every old field is still there with the same type, and `drop_spare` is off, the next layout isn't refused, and no published field changes.
+- If the last layout was made with `drop_spare` on, and the schema is the same, the next layout isn't refused, and no field changes, with the switch on or off.
+
+Every call into the package ends, and no index or lookup in it fails.
+
+The proofs are about the code that you call, so its answers don't have to be checked as it runs. One step on the way is checked on every call instead. To search faster, `layout` asks Stet's `graph` library which types share loops. That grouping isn't proved, so `layout` tests it first. If the test fails, it treats all the types as one group, which is slower but just as right.
+
+### Where the proofs stop
+- They take your word for a primitive's range, and that its example is one of its values.
+- A count treats two values as different if any case, option, list or primitive in them differs, so `none` and `some(none)` are two. A list can be any length, whatever memory could hold.
+- They take your word for what was published. Saving and loading those lists is up to you, and a field that's missing from them counts as new. So does a field that you rename, or whose owner or case you rename. It can then change without being listed in `changed`.
+- They rely on the claims of Stet's own libraries, such as `big` for the arithmetic. `layout` also calls `graph`, whose own calls of `panic` aren't proved to be out of reach.
+- They say nothing about time, or about running out of memory or stack.
+
+## What's only tested
+Tests check these, but no proof covers them.
+- When several sets of pointers would do, `pointers()` chooses the one that a plain recursive walk does, and lists it in the order of the definitions.
+- The order and repeats of a layout's four lists don't matter.
+- A layout lists each field once and in the order of the definitions, and a refused loop begins with the field that's defined first.
+- When a field closes several loops, the refusal reports the same one as earlier releases did. NOTES.md gives the one exception.
+- `max_bits` is 100,000 by default, and `drop_spare` is off.
+- `primitive`, `record`, `variant`, `case` and `field` build the definitions that they say.
+- When `Schema.new` refuses definitions, its problem names the right definition, case and field.
+- Values, counts, places and problems print as they should.
+- Very long, wide or deeply nested schemas are handled quickly and don't overflow the stack. `counts` and `pointers` take little memory, however large the examples are.
+- Layouts and `abridged` keep to the times under [Limits](#limits), and examples of 200,000 nodes can be compared.
+- Another project can add the package, rely on its claims and be released.
+
+The tests also compare counts, examples, pointers and layouts with slow models on random schemas, as a check on the terms in meaning.stet.
 
 ## Layouts
 `pointers()` may move old pointers when a schema grows, which breaks the code that uses those fields. So if you generate code that others rely on, call `layout`. Save its `pointers` and `inline` with each release, and pass both back for the next:
@@ -125,6 +190,7 @@ fn main() {
   for place in third.changed { Console.print("breaking change: {place}") }
 }
 ```
+It prints:
 ```text
 version 1: pointers [Sum.left, Sum.right], order Int Sum Expr
 version 2: pointers [Sum.left, Sum.right, Expr.neg.of], order Sum Int Expr
@@ -134,6 +200,8 @@ breaking change: Sum.left
 breaking change: Sum.right
 ```
 If you leave `drop_spare` off, keep your demands, and only add or reorder types, cases and fields, no published field changes. After any other edit, look at `changed` before you release. To get rid of pointers that are no longer needed, see [Breaking releases](#breaking-releases).
+
+Save a `Place` by its parts, since two can print alike. The field `c` of the record `a.b` and the field `c` of the case `b` of `a` both print as `a.b.c`.
 
 `layout` takes four lists of `Place`s. Each is empty by default, and its order and repeats don't matter.
 
@@ -167,14 +235,6 @@ It fails with a `LayoutProblem`, which prints as a sentence. If there are severa
 | `:published_both_ways(place)` | A field is in both published lists, whether it exists or not. |
 | `:inline_loop(places)` | These fields are demanded inline, and form a loop. The one that's defined first comes first, and each holds the owner of the next. |
 
-### How long it takes
-A layout usually takes a second or two on the largest of these schemas, and five seconds is enough, with `drop_spare` on or off and in any order of definition:
-- With four empty lists, any schema of up to 200,000 types and 400,000 fields.
-- With any lists, a schema of that size in which no type shares loops with more than nine others. That includes one with no loop.
-- With any lists, 200,000 types in a chain of small loops, or 2,000 types with 10,000 fields that all refer to each other.
-
-Otherwise, a schema with very many long loops can take minutes, since each field that closes one costs a search of that loop. That's so if every type in a long chain also holds the first, or if small loops also join up into very many long ones. Turning on `drop_spare` can be enough to bring it on, since the published pointers' loops then have to be searched too.
-
 ### Breaking releases
 A published pointer stays after the loop that needed it is gone, and costs an allocation in every value. It's listed in `spare`. When you can afford to break your users' code, drop those as version 3 does above:
 
@@ -186,64 +246,18 @@ The layout is the one that you'd get with the switch off, except that the spare 
 
 If several spare pointers are on one loop, they can't all go. They're taken away in the order of the definitions, and one stays if it's needed by its turn, even where another choice would keep fewer. To choose which stays, demand it as a pointer.
 
-## What's proved
-These hold for every schema.
+## Limits
+`counts`, `examples` and `pointers` take about linear time, apart from arithmetic on large numbers, and a fraction of a second for 200,000 simple definitions. But a short schema can have enormous answers:
+- A count that takes more than 100,000 bits is `:finite_but_huge`. To change that, call `counts(max_bits: n)`.
+- A primitive's range is kept in full, whatever `max_bits` is, so `bits(width)` takes `width` bits of memory.
+- A smallest value can double in size with each definition. Examples share their parts, so they're still cheap to build, but look at `nodes` before you print, compare or walk all of one. `value.abridged(max_nodes)` prints just the start, in a time that depends only on what it prints.
+- You can compare examples of up to 200,000 nodes with `==`. It takes stack for each level, so a deeper example can stop your program with "The recursion is too deep". Building and printing have no such limit.
+- `nodes` is exact and has no limit, so `examples()` takes 2.5 GB for 200,000 definitions that each double the last. `counts()` and `pointers()` don't pay for that.
 
-**Definitions**
-- `Schema.new` accepts definitions exactly when every type that's used is defined, nothing is defined twice, and no primitive has a count of 0. The schema then holds just those definitions, in order.
-- `values(n)` gives a primitive n values, and `bits(width)` gives it 2 to the power `width`.
+### How long a layout takes
+A layout usually takes a second or two on the largest of these schemas, and five seconds is enough, with `drop_spare` on or off and in any order of definition:
+- With four empty lists, any schema of up to 200,000 types and 400,000 fields.
+- With any lists, a schema of that size in which no type shares loops with more than nine others. That includes one with no loop.
+- With any lists, 200,000 types in a chain of small loops, or 2,000 types with 10,000 fields that all refer to each other.
 
-**Counts and examples**
-- There's one count for each definition, in the order of the definitions.
-- A type is counted as `:empty`, and has no example, exactly when it has no finite value.
-- A type that's counted as `:finite(n)` has exactly n values, and n fits in `max_bits`. One that's `:finite_but_huge` has finitely many, and their number doesn't fit. One that's `:unbounded` has infinitely many.
-- Every example is a value of its type, no value of that type has fewer nodes, and `nodes` is right.
-- If several cases of a variant are equally small, the variant's example uses the first.
-
-**Pointers and layouts**
-- With the pointers from `pointers()`, no type directly contains itself. Without any one of them, some type does, since each is on a loop whose other fields are all inline.
-- A layout has every field as a pointer or inline, and never both. It meets every demand, and no type in it directly contains itself.
-- With four empty lists, its pointers are those of `pointers()`.
-- With `drop_spare` off, a published pointer stays, unless its field is gone or is demanded inline.
-- A pointer that was neither demanded nor published is there only because its field would close a loop with the inline fields that rank before it. [Layouts](#layouts) gives the ranks.
-- `spare` has just the pointers that could each be taken away, alone, without making a loop. Only a demanded or published pointer is spare.
-- `changed` has just the fields that were published one way and are now the other.
-- `order` has every type once, after all that it directly contains. Of the types that could come next, the one that's defined first does.
-- `layout` fails exactly when one of its four problems applies, and the one that it reports is real.
-- If it reports a loop, no choice of pointers could meet the demands. The loop's fields are all demanded inline, and each is listed once and holds the owner of the next.
-
-**`drop_spare`**
-- It never gives a pointer to a field that would be inline without it.
-- It takes away only published pointers that would be spare and aren't demanded.
-- If those can all go without making a loop, they all do. Otherwise they go in the order of the definitions, and one stays only if it's needed by its turn.
-- With it on, only a demanded pointer can be spare.
-
-**From one release to the next**, if you keep your demands, and pass back all of the last layout's `pointers` and `inline`:
-- If every old field is still there with the same type, and `drop_spare` is off, the next layout isn't refused, and no published field changes.
-- If the last layout was made with `drop_spare` on, and the schema is the same, the next layout isn't refused, and no field changes, with the switch on or off.
-
-Every call into the package ends, and no index or lookup in it fails.
-
-meaning.stet defines these terms, and proved.stet has the claims that compare calls. The proofs are of the algorithms themselves, and no answer is checked at run time. Only the grouping of types that share loops is. It comes from Stet's `graph` library, and just makes a layout faster.
-
-### Where the proofs stop
-- They take your word for a primitive's range, and that its example is one of its values.
-- A count treats two values as different if any case, option, list or primitive in them differs, so `none` and `some(none)` are two. A list can be any length, whatever memory could hold.
-- They take your word for what was published. Saving and loading those lists is up to you, and a field that's missing from them counts as new. So does a field that you rename, or whose owner or case you rename. It can then change without being listed in `changed`.
-- They rely on the claims of Stet's own libraries, such as `big` for the arithmetic. `layout` also calls `graph`, whose own calls of `panic` aren't proved to be out of reach.
-- They say nothing about time, or about running out of memory or stack.
-
-## What's only tested
-- Which pointers `pointers()` chooses when several sets would do, and the order that they're listed in. Both are compared with a plain recursive walk on random schemas.
-- That the order and repeats of a layout's four lists don't matter.
-- That a layout lists each field once and in the order of the definitions, and that a refused loop begins with the field that's defined first.
-- Which loop a refusal reports when there are several.
-- That `max_bits` is 100,000 by default, and `drop_spare` is off.
-- That `primitive`, `record`, `variant`, `case` and `field` build the definitions that they say.
-- Which problem `Schema.new` reports when it refuses definitions.
-- How values, counts, places and problems print.
-- That very long, wide or deeply nested schemas are handled quickly and don't overflow the stack, and that `counts` and `pointers` take little memory however large the examples are.
-- The times given for layouts and for `abridged`, and that examples of 200,000 nodes can be compared.
-- That another project can add the package, rely on its claims and be released.
-
-Counts, examples, pointers and layouts are also compared with slow models on random schemas, as a check on the terms in meaning.stet.
+Otherwise, a schema with very many long loops can take minutes, since each field that closes one costs a search of that loop. That's so if every type in a long chain also holds the first, or if small loops also join up into very many long ones. Turning on `drop_spare` can be enough to bring it on, since the published pointers' loops then have to be searched too.
