@@ -82,6 +82,8 @@ fn shape_links(owner: Text, shape: Shape) -> List<Link> {
       for at, case in cases {
         invariant are_in_order_within(shape, links)
         invariant every link in links { case_position(shape, link.place) < at }
+
+        // The links so far are just those of the earlier cases.
         invariant every link: Link {
           links.has(link)
             == (link.place.owner == owner

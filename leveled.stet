@@ -99,8 +99,10 @@ pub fn Leveled.make_way(edit self, edge: Edge) -> Verdict {
 
   var ahead = Search.new(self, :forward, edge.to), behind = Search.new(self, :backward, edge.from)
   loop {
-    // Both searches stay sound, and no node is reached by both until they meet.
+    // The search from the edge's end stays sound.
     invariant ahead.way is :forward and ahead.start == edge.to and ahead.is_sound(self)
+
+    // So does the one from its start, and no node is reached by both until they meet.
     invariant behind.way is :backward and behind.start == edge.from and behind.is_sound(self)
     invariant ahead.avoids(behind)
     decreases 2 * @size() - ahead.passed.size - behind.passed.size

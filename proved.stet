@@ -157,6 +157,8 @@ pub fn dropping_takes_just_the_spare(
   }
 
   prove ranking.explains(shapes, demanded_pointers, kept)
+
+  // The same ranking explains the layout with the switch on, so the two agree before the last rank.
   prove ranking.explains(shapes, demanded_pointers, left)
   prove every place: Place {
     if left.has(place) { kept.has(place) }

@@ -69,7 +69,6 @@ proof fn orders_agree(
     every node: Size { nodes.has(node) == (node < shapes.size) }
   claim is_writing_order(shapes, pointers, names)
 
-  names_match_nodes(shapes, nodes, names)
   prove every at, name in names { comes_next(shapes, pointers, names[..at], name) } by {
     next_node_is_next_type(shapes, nesting, pointers, nodes[..at], names[..at], nodes[at])
   }
