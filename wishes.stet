@@ -35,9 +35,13 @@ fn Wishes.check(self, places: [Place]) fails LayoutProblem {
     }
   }
 
-  // Only the demanded fields are put in a Set, since there are usually far fewer of them.
-  known =
+  // Copying every field into a Set takes a while, and most calls demand few of them, or none.
+  known = if 4 * (@demanded_pointers.size + @demanded_inline.size) < places.size {
     Set.of(places.filter(place => @demanded_pointers.has(place) or @demanded_inline.has(place)))
+  } else {
+    Set.of(places)
+  }
+
   for place in @demanded_pointers {
     if not known.has(place) { fail :unknown_field(place) }
   }
