@@ -16,6 +16,7 @@ fn Nesting.new(shapes: Map<Text, Shape>, take links: List<Link>) -> Nesting {
   claim every edge: Edge { not result.dag.has(edge) }
 
   proof links_are_defined(shapes)
+  proof targets_are_unique(shapes)  // An importer's search may not find this for itself.
   edges = List.filled_by(links.size, id => {
     Edge { id, from: node_of(shapes, links[id].place.owner), to: node_of(shapes, links[id].target) }
   })
